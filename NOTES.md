@@ -1,0 +1,19 @@
+# Notes
+
+## Open questions about the spec
+- **What about one line that is longer than the whole history may be?** It can't be dropped in part,
+  and breaking it would add a line break to copied text. So the write is refused, and the terminal
+  chooses whether to end the line or discard the output.
+- **What about a window that is one column wide?** A wide character would have to be split, so it's
+  refused. The terminal should ask for two columns, and clip.
+- **Are combining marks wanted?** The spec's characters are one or two cells wide, so a character
+  here is one code point, and a width of 0 is refused. The terminal has to compose what it can.
+
+## Rules that must always hold
+1. Resizing never changes the text that my selection copies.
+2. A wide character is never split: not between rows, not by an overwrite, and not by a selection.
+3. Copied text has a line break only where a line ended, and never where it wrapped.
+4. History stays within its limits by dropping whole lines, oldest first, and no more than it must.
+5. A bookmark stays with its line, and says that it's gone exactly when that line has been dropped.
+6. The rows show all of the text, once and in order, and none is wider than the window.
+7. What I was reading stays on the screen when the window is resized or more output arrives.

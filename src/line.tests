@@ -1,0 +1,68 @@
+import ./helpers { characters, picture }
+
+fn line_of(text: Str, style: u64 = 0) -> Line {
+  var line = Line.new()
+  line.overwrite(0, characters(text, style))
+  line
+}
+
+fn overwritten(text: Str, column: Size, replacement: Str) -> Text {
+  var line = line_of(text)
+  line.overwrite(column, characters(replacement))
+  picture(line.cells)
+}
+
+fn erased(text: Str, column: Size) -> Text {
+  var line = line_of(text)
+  line.erase_from(column)
+  picture(line.cells)
+}
+
+test "a wide character takes two cells" {
+  expect line_of("a日", 7).cells == [
+    Cell { style: 7, char: 'a', width: 1 },
+    Cell { style: 7, char: '日', width: 2 },
+    Cell { style: 7, char: '日', width: 0 },
+  ]
+}
+
+test "an overwrite replaces cells, and moves none" {
+  expect overwritten("abcd", 1, "XY") == "aXYd"
+  expect overwritten("abcd", 1, "日") == "a日>d"
+  expect overwritten("a日d", 1, "XY") == "aXYd"
+  expect overwritten("abcd", 3, "XY") == "abcXY"
+}
+
+test "overwriting half of a wide character leaves a space for the other half" {
+  expect overwritten("a日b", 1, "X") == "aX b"
+  expect overwritten("a日b", 2, "X") == "a Xb"
+  expect overwritten("日本", 1, "語") == " 語> "
+}
+
+test "a leftover half keeps its style, and a gap has style 0" {
+  var line = line_of("日", 7)
+  line.overwrite(1, characters("x", 8))
+  line.overwrite(3, characters("y", 9))
+  expect picture(line.cells) == " x y"
+  expect line.cells.map(cell => cell.style) == [7, 8, 0, 9]
+}
+
+test "writing nothing changes nothing" { expect overwritten("日", each(0, 1, 5), "") == "日>" }
+
+test "erasing never leaves half of a wide character" {
+  expect erased("a日b", 3) == "a日>"
+  expect erased("a日b", each(1, 2)) == "a"
+  expect erased("a日b", 0) == ""
+  expect erased("a日b", each(4, 99)) == "a日>b"
+}
+
+test "only printable code points and tabs are valid" {
+  good: u32 = each(9, 0x20, 0x7e, 0xa0, 0xd7ff, 0xe000, 0x10ffff)
+  expect Character { style: 0, code: good, width: each(1, 2) }.is_valid()
+  expect not Character { style: 0, code: good, width: each(0, 3) }.is_valid()
+}
+
+test "controls, surrogates and numbers past Unicode are invalid" {
+  code: u32 = each(0, 10, 13, 0x1b, 0x7f, 0x85, 0x9f, 0xd800, 0xdfff, 0x110000)
+  expect not Character { style: 0, code, width: 1 }.is_valid()
+}

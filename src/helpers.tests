@@ -1,3 +1,4 @@
+import ./history { History, Limits }
 import ./line { Cell, Character }
 
 // In the tests, every character from U+1100 on is wide.
@@ -15,4 +16,14 @@ pub fn picture(cells: [Cell]) -> Text {
   }
 
   text
+}
+
+pub fn history_of(text: Str, max_lines: Int = 100, max_cells: Int = 1000) -> History {
+  var history = History.new(Limits { max_lines, max_cells })
+  for index, line in text.split('\n').list() {
+    if index > 0 { history.end_line() }
+    _ = history.overwrite(0, characters(line))
+  }
+
+  history
 }

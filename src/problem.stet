@@ -1,0 +1,11 @@
+// Why a call was refused. A call that's refused changes nothing.
+pub type Problem =
+  // A limit on the history is less than 1.
+  | bad_limit
+  // A character's width isn't 1 or 2, or its code is a control other than tab, a surrogate, or
+  // above U+10FFFF.
+  | bad_character
+  // A line or a column is negative, or the line hasn't been started yet.
+  | bad_position
+  // The current line alone would have more cells than the whole history may.
+  | line_too_long

@@ -12,7 +12,7 @@ pub fn characters(text: Str, style: u64 = 0) -> List<Character> {
 pub fn picture(cells: [Cell]) -> Text {
   var text = ""
   for cell in cells {
-    text.push_char(if cell.width == 0 { '>' } else { cell.char })
+    text.push_char(if cell.width == 0 { '>' } else { cell.code })
   }
 
   text

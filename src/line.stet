@@ -4,9 +4,9 @@
 // The library keeps `style` and gives it back, and the terminal decides what its bits mean.
 pub data Character { style: u64, code: u32, width: u8 }
 
-// One column of a line. A wide character takes two cells with the same `char` and `style`: the
+// One column of a line. A wide character takes two cells with the same `code` and `style`: the
 // left one has a `width` of 2, and the right one has a `width` of 0.
-pub data Cell { style: u64, char: Char, width: u8 }
+pub data Cell { style: u64, code: Char, width: u8 }
 
 // A control character is refused, since it would reach the clipboard as a line break or an escape
 // code. A tab is harmless, and lets a terminal keep tabs in copied text.
@@ -28,7 +28,7 @@ pub fn start_of_character(cells: [Cell], column: Size) -> Size {
   if column < cells.size and cells[column].width == 0 { column - 1 } else { column }
 }
 
-fn space(style: u64) -> Cell { Cell { style, char: ' ', width: 1 } }
+fn space(style: u64) -> Cell { Cell { style, code: ' ', width: 1 } }
 
 // Replaces the cells from `column` on with the characters. A gap before `column` is filled with
 // spaces, and if only half of a wide character is replaced, its other half becomes a space.
@@ -42,7 +42,7 @@ pub fn Line.overwrite(edit self, column: Size, characters: [Character]) {
 
   var at = column
   for character in characters {
-    cell = Cell { style: character.style, char: Char(character.code), width: character.width }
+    cell = Cell { style: character.style, code: Char(character.code), width: character.width }
     @cells[at] = cell
     if cell.width == 2 { @cells[at + 1] = Cell { ..cell, width: 0 } }
     at += cell.width

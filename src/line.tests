@@ -20,9 +20,9 @@ fn erased(text: Str, column: Size) -> Text {
 
 test "a wide character takes two cells" {
   expect line_of("a日", 7).cells == [
-    Cell { style: 7, char: 'a', width: 1 },
-    Cell { style: 7, char: '日', width: 2 },
-    Cell { style: 7, char: '日', width: 0 },
+    Cell { style: 7, code: 'a', width: 1 },
+    Cell { style: 7, code: '日', width: 2 },
+    Cell { style: 7, code: '日', width: 0 },
   ]
 }
 

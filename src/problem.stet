@@ -2,6 +2,8 @@
 pub type Problem =
   // A limit on the history is less than 1.
   | bad_limit
+  // The window has fewer than 2 columns, or no rows.
+  | bad_size
   // A character's width isn't 1 or 2, or its code is a control other than tab, a surrogate, or
   // above U+10FFFF.
   | bad_character

@@ -1,0 +1,73 @@
+// Calls each of the library's functions from C, with good arguments and with bad ones.
+#include <string.h>
+#include <uchar.h>
+#include "check.h"
+
+// Each kind of result has `ok` and then `failed`.
+#define CHECK_FAILS(call, problem)                                                                   \
+  do {                                                                                               \
+    __auto_type result = (call);                                                                     \
+    CHECK(result.kind == scrollback_NothingOrProblem_failed && result.failed == scrollback_Problem_##problem); \
+  } while (0)
+
+static scrollback_CharacterSlice one(const scrollback_Character *character) {
+  return (scrollback_CharacterSlice){character, 1};
+}
+
+static void print(scrollback_Buffer *buffer, const char32_t *text) {
+  for (; *text; text++) {
+    scrollback_Character character = {.style = UINT64_MAX, .code = *text, .width = *text >= 0x1100 ? 2 : 1};
+    if (*text == '\n') scrollback_Buffer_end_line(buffer);
+    else CHECK_OK(scrollback_Buffer_append(buffer, one(&character)));
+  }
+}
+
+// `picture` has a character for each cell, with > for the right half of a wide character.
+static bool shows(const scrollback_Buffer *buffer, int64_t index, const char32_t *picture) {
+  scrollback_RowOrNone row = scrollback_Buffer_visible_row(buffer, index);
+  if (!row.is_some) return false;
+  for (size_t i = 0; i < row.value.cells.size; i++) {
+    scrollback_Cell cell = row.value.cells.data[i];
+    if (picture[i] != (cell.width == 0 ? '>' : cell.code)) return false;
+  }
+  return picture[row.value.cells.size] == 0;
+}
+
+static void test_rewrapping(void) {
+  scrollback_Buffer buffer = new_buffer(2, 100, 80, 5);
+  print(&buffer, U"dropped\nab日本\n10%");
+  CHECK(shows(&buffer, 0, U"ab日>本>") && shows(&buffer, 1, U"10%"));
+  CHECK(scrollback_Buffer_start(&buffer).line == 1 && !scrollback_Buffer_line_cells(&buffer, 0).is_some);
+  CHECK(scrollback_Buffer_line_cells(&buffer, 1).value.data[3].style == UINT64_MAX);
+
+  CHECK_OK(scrollback_Buffer_resize(&buffer, 3, 3));
+  CHECK(scrollback_Buffer_row_count(&buffer) == 4 && scrollback_Buffer_top_row(&buffer) == 1);
+  CHECK(shows(&buffer, 0, U"日>") && shows(&buffer, 1, U"本>"));
+
+  CHECK(scrollback_Buffer_overwrite(&buffer, 0, one(&(scrollback_Character){.code = '9', .width = 1})).ok == 1);
+  CHECK_OK(scrollback_Buffer_erase_from(&buffer, 2));
+  CHECK(shows(&buffer, 2, U"90") && scrollback_Buffer_end(&buffer).column == 2);
+  scrollback_drop_Buffer(&buffer);
+}
+
+// None of these may end the terminal's process.
+static void test_bad_writes(void) {
+  CHECK_FAILS(scrollback_Buffer_new(&(scrollback_Limits){0}, 80, 24), bad_limit);
+
+  scrollback_Buffer buffer = new_buffer(10, 100, 80, 24);
+  scrollback_Character good = {.code = 'a', .width = 1};
+  scrollback_Character bad[] = {{.code = 'a'}, {.code = 0xd800, .width = 1}, {.code = UINT32_MAX, .width = 2}};
+  for (int i = 0; i < 3; i++) CHECK_FAILS(scrollback_Buffer_append(&buffer, one(&bad[i])), bad_character);
+  CHECK_FAILS(scrollback_Buffer_overwrite(&buffer, INT64_MAX, one(&good)), line_too_long);
+  CHECK_FAILS(scrollback_Buffer_overwrite(&buffer, INT64_MIN, one(&good)), bad_position);
+  CHECK_FAILS(scrollback_Buffer_resize(&buffer, 1, 24), bad_size);
+  CHECK_OK(scrollback_Buffer_append(&buffer, (scrollback_CharacterSlice){NULL, 0}));
+  CHECK_OK(scrollback_Buffer_erase_from(&buffer, INT64_MAX));
+  CHECK(shows(&buffer, 0, U"") && !scrollback_Buffer_visible_row(&buffer, INT64_MIN).is_some);
+  scrollback_drop_Buffer(&buffer);
+}
+
+int main(void) {
+  test_rewrapping();
+  test_bad_writes();
+}

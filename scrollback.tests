@@ -1,0 +1,70 @@
+import ./src/helpers { characters, picture }
+
+fn Buffer.print(edit self, text: Str) {
+  for index, line in text.split('\n').list() {
+    if index > 0 { @end_line() }
+    @append(characters(line))
+  }
+}
+
+fn buffer_of(text: Str, width: Int, height: Int, max_lines: Int = 100) -> Buffer {
+  var buffer = Buffer.new(Limits { max_lines, max_cells: 1000 }, width, height)
+  buffer.print(text)
+  buffer
+}
+
+fn Buffer.screen(self) -> List<Text> {
+  var rows = List<Text>()
+  while @visible_row(rows.size) is some(row) { rows.push(picture(row.cells)) }
+  rows
+}
+
+fn at(line: Int, column: Int) -> Position { Position { line, column } }
+
+test "the window shows the newest rows" {
+  buffer = buffer_of("one\ntwo three\n$ ", 5, 3)
+  expect buffer.screen() == ["two t", "hree", "$ "]
+  expect buffer.top_row() == 1 and buffer.row_count() == 4
+  expect buffer.visible_row(each(-1, 3, Int.max_value())) is none
+
+  first = try buffer.visible_row(0)
+  second = try buffer.visible_row(1)
+  expect first.start == at(1, 0) and first.wraps
+  expect second.start == at(1, 5) and not second.wraps
+}
+
+test "a resize rewraps every line" {
+  var buffer = buffer_of("ab日本\ncdefg", 80, 9)
+  expect buffer.screen() == ["ab日>本>", "cdefg"]
+  buffer.resize(3, 9)
+  expect buffer.screen() == ["ab", "日>", "本>", "cde", "fg"]
+  buffer.resize(3, 2)
+  expect buffer.screen() == ["cde", "fg"]
+  buffer.resize(Int.max_value(), Int.max_value())
+  expect buffer.screen() == ["ab日>本>", "cdefg"]
+}
+
+test "a window too small for a wide character is refused" {
+  (width, height) = each((1, 1), (-5, 1), (9, 0))
+  expect Buffer.new(Limits { max_lines: 1, max_cells: 1 }, width, height) fails :bad_size
+
+  var buffer = buffer_of("abcdefg", 3, 2)
+  expect buffer.resize(width, height) fails :bad_size
+  expect buffer.screen() == ["def", "g"]
+}
+
+test "a progress bar is redrawn in place, across rows" {
+  var buffer = buffer_of("copying\n[#   ] 25% left", 8, 9)
+  expect buffer.overwrite(0, characters("[####] ok")) == 9
+  expect buffer.screen() == ["copying", "[####] o", "k% left"]
+  buffer.erase_from(6)
+  expect buffer.screen() == ["copying", "[####]"]
+}
+
+test "a dropped line takes all of its rows with it" {
+  buffer = buffer_of("abcdefg\nhijk\nl", 3, 9, max_lines: 2)
+  expect buffer.screen() == ["hij", "k", "l"]
+  expect buffer.start() == at(1, 0) and buffer.end() == at(2, 1)
+  expect picture(try buffer.line_cells(1)) == "hijk"
+  expect buffer.line_cells(each(0, 3)) is none
+}

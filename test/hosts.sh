@@ -1,0 +1,12 @@
+#!/bin/sh
+# Builds the library for C, and runs the programs in hosts/c. It runs in the package's folder.
+set -eu
+
+stet build --lib c scrollback.stet -o dist/c
+
+compile() {
+  cc -O2 -Wall -Wextra -Werror -iquote dist/c "hosts/c/$1.c" dist/c/libscrollback.a -o "dist/$1"
+}
+
+compile test
+dist/test

@@ -17,3 +17,7 @@
 5. A bookmark stays with its line, and says that it's gone exactly when that line has been dropped.
 6. The rows show all of the text, once and in order, and none is wider than the window.
 7. What I was reading stays on the screen when the window is resized or more output arrives.
+
+## Other rules that a user would notice
+- When the line being read is dropped, the window shows the oldest line, and doesn't follow output.
+- A resize never starts or stops following the output, even if it brings the last row into view.

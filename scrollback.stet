@@ -24,10 +24,20 @@ pub data Row {
   wraps: Bool,
 }
 
+// A cell of the window, counted from 0 at its top left.
+pub data Place { row: Int, column: Int }
+
 type Height = Int where it >= 1
 
 // The history of one terminal, and the window that shows it.
-pub type Buffer { history: History, layout: Layout, height: Height }
+pub type Buffer {
+  history: History,
+  layout: Layout,
+  height: Height,
+  // What the user scrolled to, or none while the window follows the output. A resize doesn't move
+  // it to the start of its new row, or a series of resizes would creep up the text.
+  reading: Position? = none,
+}
 
 // Makes a buffer that has one empty line, for a window of `width` columns and `height` rows.
 export fn Buffer.new(limits: Limits, width: Int, height: Int) -> Buffer fails Problem {
@@ -86,7 +96,12 @@ export fn Buffer.line_cells(self, line: Int) -> [Cell]? {
 export fn Buffer.row_count(self) -> Int { @layout.row_count() }
 
 // Returns how many of the history's rows are above the window.
-export fn Buffer.top_row(self) -> Int { max(@layout.row_count() - @height, 0) }
+export fn Buffer.top_row(self) -> Int {
+  reading = @reading else return @last_top_row()
+  min(@layout.row_of(reading), @last_top_row())
+}
+
+fn Buffer.last_top_row(self) -> Int { max(@layout.row_count() - @height, 0) }
 
 // Returns the row that's `index` rows below the top of the window, or none if that's outside the
 // window or below the current line.
@@ -96,4 +111,47 @@ export fn Buffer.visible_row(self, index: Int) -> Row? {
 
   row = top + index
   Row { start: @layout.start(row), cells: @layout.cells(@history, row), wraps: @layout.wraps(row) }
+}
+
+// Returns whether the window moves down to show new output.
+export fn Buffer.is_following(self) -> Bool { @reading is none }
+
+// Moves the window down, or up if `rows` is negative, as far as the history goes. At the bottom it
+// follows the output, and anywhere else it stays with the text that's at its top.
+export fn Buffer.scroll_by(edit self, rows: Int) {
+  if rows == 0 { return }
+
+  top = @top_row()
+  target = top + rows.clamp(-top, @last_top_row() - top)
+  @reading = if target < @last_top_row() { @layout.start(target) } else { none }
+}
+
+// Moves the window so that `position` is in its top row, or as near as the history allows. If
+// that's the bottom, as it is for the buffer's end, the window follows the output.
+export fn Buffer.scroll_to(edit self, position: Position) fails Problem {
+  if not @history.has_reached(position) { fail :bad_position }
+  @reading = if @layout.row_of(position) < @last_top_row() { position } else { none }
+}
+
+// Returns the position that's nearest to a place, such as the mouse's. The place may be outside the
+// window, as it is when a drag leaves it.
+export fn Buffer.position_at(self, place: Place) -> Position {
+  top = @top_row()
+  if place.row < -top { return @start() }
+  if place.row >= @layout.row_count() - top { return @end() }
+
+  row = top + place.row
+  start = @layout.start(row)
+  size = @layout.cells(@history, row).size
+  Position { line: start.line, column: start.column + place.column.clamp(0, size) }
+}
+
+// Returns where to draw a position, such as the cursor's, or none if it isn't in the history. The
+// row may be above or below the window. A position at or past the end of a line is on that line's
+// last row, so its column may be beyond the window's edge.
+export fn Buffer.place_of(self, position: Position) -> Place? {
+  if not @history.has_reached(position) or position.line < @history.first_line { return none }
+
+  row = @layout.row_of(position)
+  Place { row: row - @top_row(), column: position.column - @layout.start(row).column }
 }

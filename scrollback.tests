@@ -68,3 +68,65 @@ test "a dropped line takes all of its rows with it" {
   expect picture(try buffer.line_cells(1)) == "hijk"
   expect buffer.line_cells(each(0, 3)) is none
 }
+
+test "scrolling stops at both ends, and follows the output only at the bottom" {
+  var buffer = buffer_of("a\nb\nc\nd", 5, 2)
+  buffer.scroll_by(-1)
+  buffer.print("\ne")
+  expect buffer.screen() == ["b", "c"] and not buffer.is_following()
+  buffer.scroll_by(Int.min_value())
+  expect buffer.screen() == ["a", "b"]
+  buffer.scroll_by(Int.max_value())
+  buffer.print("\nf")
+  expect buffer.screen() == ["e", "f"] and buffer.is_following()
+}
+
+test "the reading position survives resizes without creeping" {
+  var buffer = buffer_of("0123456789abcdefghij\nx\ny", 5, 2)
+  buffer.scroll_by(-2)
+  expect buffer.screen() == ["abcde", "fghij"]
+  buffer.resize(4, 2)
+  expect buffer.screen() == ["89ab", "cdef"]
+  buffer.resize(80, 9)
+  expect buffer.screen() == ["0123456789abcdefghij", "x", "y"]
+  buffer.scroll_by(0)
+  buffer.resize(5, 2)
+  expect buffer.screen() == ["abcde", "fghij"]
+}
+
+test "when what's being read is dropped, the window shows the oldest line" {
+  var buffer = buffer_of("a\nb\nc\nd", 5, 2, max_lines: 4)
+  buffer.scroll_to(at(1, 0))
+  buffer.print("\ne")
+  expect buffer.screen() == ["b", "c"]
+  buffer.print("\nf")
+  expect buffer.screen() == ["c", "d"]
+}
+
+test "scrolling to the end follows the output, and scrolling past it is refused" {
+  var buffer = buffer_of("a\nb\nc", 5, 1)
+  buffer.scroll_to(buffer.start())
+  expect buffer.scroll_to(each(at(3, 0), at(-1, 0), at(1, -1))) fails :bad_position
+  expect buffer.screen() == ["a"]
+  buffer.scroll_to(buffer.end())
+  expect buffer.screen() == ["c"] and buffer.is_following()
+}
+
+test "the mouse finds the nearest position" {
+  buffer = buffer_of("top\nab日c\nxy", 3, 3)
+  expect buffer.screen() == ["ab", "日>c", "xy"]
+  expect buffer.position_at(Place { row: 1, column: 2 }) == at(1, 4)
+  expect buffer.position_at(Place { row: 0, column: Int.max_value() }) == at(1, 2)
+  expect buffer.position_at(Place { row: 1, column: Int.min_value() }) == at(1, 2)
+  expect buffer.position_at(Place { row: -1, column: 1 }) == at(0, 1)
+  expect buffer.position_at(Place { row: each(-2, Int.min_value()), column: 1 }) == at(0, 0)
+  expect buffer.position_at(Place { row: each(3, Int.max_value()), column: 0 }) == at(2, 2)
+}
+
+test "a position's place may be outside the window" {
+  buffer = buffer_of("gone\ntop\nabcdef", 3, 2, max_lines: 2)
+  expect buffer.place_of(at(2, 4)) == Place { row: 1, column: 1 }
+  expect buffer.place_of(at(1, 1)) == Place { row: -1, column: 1 }
+  expect buffer.place_of(buffer.end()) == Place { row: 1, column: 3 }
+  expect buffer.place_of(each(at(0, 0), at(3, 0), at(2, -1))) is none
+}

@@ -40,6 +40,11 @@ pub fn History.end(self) -> Position {
   Position { line: @current_line, column: @current.cells.size }
 }
 
+// Returns whether the position is in a line that has been started, even one that was since dropped.
+pub fn History.has_reached(self, position: Position) -> Bool {
+  0 <= position.line <= @current_line and position.column >= 0
+}
+
 // Writes over the current line from `column` on, and returns the column after what it wrote.
 pub fn History.overwrite(edit self, column: Int, characters: [Character]) -> Int fails Problem {
   if column < 0 { fail :bad_position }

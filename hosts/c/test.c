@@ -67,7 +67,27 @@ static void test_bad_writes(void) {
   scrollback_drop_Buffer(&buffer);
 }
 
+static void test_scrolling(void) {
+  scrollback_Buffer buffer = new_buffer(10, 100, 4, 2);
+  print(&buffer, U"abcdefgh\nx\ny");
+  scrollback_Buffer_scroll_by(&buffer, -1);
+  scrollback_Position clicked = scrollback_Buffer_position_at(&buffer, &(scrollback_Place){.row = 0, .column = 3});
+  CHECK(clicked.line == 0 && clicked.column == 7);
+
+  CHECK_OK(scrollback_Buffer_resize(&buffer, 2, 2));
+  CHECK(shows(&buffer, 0, U"ef") && !scrollback_Buffer_is_following(&buffer));
+  scrollback_PlaceOrNone place = scrollback_Buffer_place_of(&buffer, &clicked);
+  CHECK(place.is_some && place.value.row == 1 && place.value.column == 1);
+
+  CHECK_FAILS(scrollback_Buffer_scroll_to(&buffer, &(scrollback_Position){.line = INT64_MAX}), bad_position);
+  scrollback_Position end = scrollback_Buffer_end(&buffer);
+  CHECK_OK(scrollback_Buffer_scroll_to(&buffer, &end));
+  CHECK(shows(&buffer, 1, U"y") && scrollback_Buffer_is_following(&buffer));
+  scrollback_drop_Buffer(&buffer);
+}
+
 int main(void) {
   test_rewrapping();
   test_bad_writes();
+  test_scrolling();
 }

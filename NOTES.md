@@ -21,3 +21,6 @@
 ## Other rules that a user would notice
 - When the line being read is dropped, the window shows the oldest line, and doesn't follow output.
 - A resize never starts or stops following the output, even if it brings the last row into view.
+- A selection stays on its cells. If they're overwritten, or erased and written again, it copies the
+  new text. If some of its lines are dropped, it copies the rest.
+- Copied text keeps a line's trailing spaces, if the terminal wrote them.

@@ -6,12 +6,14 @@ import ./src/history as histories { History }
 import ./src/layout as layouts { Layout, Width }
 import ./src/line as lines
 import ./src/problem
+import ./src/selection as spans { kept_part, text_of }
 
 pub type Cell = lines.Cell
 pub type Character = lines.Character
 pub type Limits = histories.Limits
 pub type Position = histories.Position
 pub type Problem = problem.Problem
+pub type Span = spans.Span
 
 // One row of the window.
 pub data Row {
@@ -22,6 +24,9 @@ pub data Row {
   cells: [Cell],
   // Whether its line goes on in the next row.
   wraps: Bool,
+  // The cells from `selected_from` up to `selected_to` are selected. The two are equal if none are.
+  selected_from: Int,
+  selected_to: Int,
 }
 
 // A cell of the window, counted from 0 at its top left.
@@ -37,6 +42,8 @@ pub type Buffer {
   // What the user scrolled to, or none while the window follows the output. A resize doesn't move
   // it to the start of its new row, or a series of resizes would creep up the text.
   reading: Position? = none,
+  // What the user selected. Some of it may have been dropped or erased since.
+  selected: Span? = none,
 }
 
 // Makes a buffer that has one empty line, for a window of `width` columns and `height` rows.
@@ -110,7 +117,10 @@ export fn Buffer.visible_row(self, index: Int) -> Row? {
   if not 0 <= index < min(@height, @layout.row_count() - top) { return none }
 
   row = top + index
-  Row { start: @layout.start(row), cells: @layout.cells(@history, row), wraps: @layout.wraps(row) }
+  start = @layout.start(row)
+  cells = @layout.cells(@history, row)
+  (selected_from, selected_to) = @selection()?.cells_in_row(start, cells.size) else (0, 0)
+  Row { start, cells, wraps: @layout.wraps(row), selected_from, selected_to }
 }
 
 // Returns whether the window moves down to show new output.
@@ -155,3 +165,20 @@ export fn Buffer.place_of(self, position: Position) -> Place? {
   row = @layout.row_of(position)
   Place { row: row - @top_row(), column: position.column - @layout.start(row).column }
 }
+
+// Selects the text between two positions, which may be in either order. A wide character is
+// selected if either half is. Whatever has been dropped, or is past the end of its line, is left
+// out.
+export fn Buffer.select(edit self, anchor: Position, pointer: Position) fails Problem {
+  if not (@history.has_reached(anchor) and @history.has_reached(pointer)) { fail :bad_position }
+  @selected = kept_part(@history, Span { start: min(anchor, pointer), end: max(anchor, pointer) })
+}
+
+export fn Buffer.clear_selection(edit self) { @selected = none }
+
+// Returns what's left of the selection, or none if nothing is.
+export fn Buffer.selection(self) -> Span? { kept_part(@history, try @selected) }
+
+// Returns the selected text in UTF-8, with a line feed wherever a line ended. It's empty if nothing
+// is selected.
+export fn Buffer.selected_text(self) -> Text { text_of(@history, @selection() else return "") }

@@ -130,3 +130,81 @@ test "a position's place may be outside the window" {
   expect buffer.place_of(buffer.end()) == Place { row: 1, column: 3 }
   expect buffer.place_of(each(at(0, 0), at(3, 0), at(2, -1))) is none
 }
+
+fn Buffer.highlights(self) -> List<Text> {
+  var rows = List<Text>()
+  while @visible_row(rows.size) is some(row) {
+    rows.push(picture(row.cells[row.selected_from..row.selected_to]))
+  }
+
+  rows
+}
+
+test "a selection copies the same text at every width, with no breaks where it wraps" {
+  var buffer = buffer_of("make 日本語 docs\n\ndone  \n$ ", 7, 3)
+  buffer.select(at(3, 1), at(0, 2))
+  buffer.resize(each(2..20), 3)
+  expect buffer.selected_text() == "ke 日本語 docs\n\ndone  \n$"
+}
+
+test "each row says which of its cells are selected" {
+  var buffer = buffer_of("a\nbcdefghij\nklmn\no", 3, 9)
+  buffer.select(at(1, 4), at(2, 2))
+  expect buffer.highlights() == ["", "", "fg", "hij", "kl", "", ""]
+  buffer.clear_selection()
+  expect buffer.highlights().all(row => row.is_empty()) and buffer.selected_text() == ""
+}
+
+test "selecting half of a wide character selects all of it" {
+  var buffer = buffer_of("a日本b", 9, 1)
+  buffer.select(at(0, 2), at(0, 4))
+  expect buffer.selection() == Span { start: at(0, 1), end: at(0, 5) }
+  expect buffer.selected_text() == "日本"
+}
+
+test "a click without a drag selects nothing" {
+  var buffer = buffer_of("a日", 9, 1)
+  clicked = at(0, each(0..5))
+  buffer.select(clicked, clicked)
+  expect buffer.selection() is none
+}
+
+test "later output doesn't join a selection that reached past the end" {
+  var buffer = buffer_of("abc", 9, 1)
+  buffer.select(at(0, 1), at(0, Int.max_value()))
+  buffer.print("def\ng")
+  expect buffer.selected_text() == "bc"
+}
+
+test "a selection loses the lines that are dropped, and then is gone" {
+  var buffer = buffer_of("ab\ncd\nef", 9, 1, max_lines: 3)
+  buffer.select(at(0, 1), at(1, 1))
+  buffer.end_line()
+  expect buffer.selected_text() == "c"
+  buffer.end_line()
+  expect buffer.selection() is none
+
+  // A drag can go on after its anchor has been dropped.
+  buffer.select(at(0, 1), at(2, 1))
+  expect buffer.selected_text() == "e"
+}
+
+test "a selection stays on its cells when they're overwritten or erased" {
+  var buffer = buffer_of("abcdef", 9, 1)
+  buffer.select(at(0, 1), at(0, 4))
+  _ = buffer.overwrite(0, characters("日x本"))
+  expect buffer.selected_text() == "日x本"
+  buffer.erase_from(3)
+  expect buffer.selected_text() == "日x"
+  buffer.erase_from(0)
+  expect buffer.selection() is none
+}
+
+test "a refused selection leaves the old one" {
+  var buffer = buffer_of("abc", 9, 1)
+  buffer.select(at(0, 0), at(0, 2))
+  bad = each(at(1, 0), at(-1, 0), at(0, -1))
+  expect buffer.select(at(0, 1), bad) fails :bad_position
+  expect buffer.select(bad, at(0, 1)) fails :bad_position
+  expect buffer.selected_text() == "ab"
+}

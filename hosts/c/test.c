@@ -86,8 +86,31 @@ static void test_scrolling(void) {
   scrollback_drop_Buffer(&buffer);
 }
 
+static bool copies(const scrollback_Buffer *buffer, const char *expected) {
+  scrollback_Text text = scrollback_Buffer_selected_text(buffer);
+  bool is_same = text.size == strlen(expected) && (text.size == 0 || memcmp(text.data, expected, text.size) == 0);
+  scrollback_drop_Text(&text);
+  return is_same;
+}
+
+static void test_selecting(void) {
+  scrollback_Buffer buffer = new_buffer(10, 100, 80, 9);
+  print(&buffer, U"aé日😀\nxyz");
+  scrollback_Position anchor = {.line = 1, .column = 2}, pointer = {.line = 0, .column = 1};
+  CHECK_OK(scrollback_Buffer_select(&buffer, &anchor, &pointer));
+  CHECK_OK(scrollback_Buffer_resize(&buffer, 3, 9));
+  CHECK(copies(&buffer, "é日😀\nxy"));
+  scrollback_Row top = scrollback_Buffer_visible_row(&buffer, 0).value;
+  CHECK(top.selected_from == 1 && top.selected_to == 2 && top.wraps);
+
+  scrollback_Buffer_clear_selection(&buffer);
+  CHECK(copies(&buffer, "") && !scrollback_Buffer_selection(&buffer).is_some);
+  scrollback_drop_Buffer(&buffer);
+}
+
 int main(void) {
   test_rewrapping();
   test_bad_writes();
   test_scrolling();
+  test_selecting();
 }

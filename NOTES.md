@@ -24,3 +24,4 @@
 - A selection stays on its cells. If they're overwritten, or erased and written again, it copies the
   new text. If some of its lines are dropped, it copies the rest.
 - Copied text keeps a line's trailing spaces, if the terminal wrote them.
+- A line has one bookmark at most. Marking it again moves that bookmark, and erasing doesn't.

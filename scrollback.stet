@@ -2,12 +2,14 @@
 
 pub module
 
+import ./src/bookmarks as marks { Bookmarks }
 import ./src/history as histories { History }
 import ./src/layout as layouts { Layout, Width }
 import ./src/line as lines
 import ./src/problem
 import ./src/selection as spans { kept_part, text_of }
 
+pub type Bookmark = marks.Bookmark
 pub type Cell = lines.Cell
 pub type Character = lines.Character
 pub type Limits = histories.Limits
@@ -27,6 +29,8 @@ pub data Row {
   // The cells from `selected_from` up to `selected_to` are selected. The two are equal if none are.
   selected_from: Int,
   selected_to: Int,
+  // The id of the bookmark that's in this row.
+  bookmark: Int?,
 }
 
 // A cell of the window, counted from 0 at its top left.
@@ -44,6 +48,7 @@ pub type Buffer {
   reading: Position? = none,
   // What the user selected. Some of it may have been dropped or erased since.
   selected: Span? = none,
+  bookmarks: Bookmarks = Bookmarks.new(),
 }
 
 // Makes a buffer that has one empty line, for a window of `width` columns and `height` rows.
@@ -64,6 +69,7 @@ export fn Buffer.append(edit self, characters: [Character]) fails Problem {
 export fn Buffer.overwrite(edit self, column: Int, characters: [Character]) -> Int fails Problem {
   end = @history.overwrite(column, characters)
   @layout.rewrap_edit(@history, column, end)
+  @bookmarks.forget_lines_before(@history.first_line)
   end
 }
 
@@ -78,6 +84,7 @@ export fn Buffer.erase_from(edit self, column: Int) fails Problem {
 export fn Buffer.end_line(edit self) {
   @history.end_line()
   @layout.add_line(@history)
+  @bookmarks.forget_lines_before(@history.first_line)
 }
 
 // Rewraps the history for a window of a new size.
@@ -120,7 +127,13 @@ export fn Buffer.visible_row(self, index: Int) -> Row? {
   start = @layout.start(row)
   cells = @layout.cells(@history, row)
   (selected_from, selected_to) = @selection()?.cells_in_row(start, cells.size) else (0, 0)
-  Row { start, cells, wraps: @layout.wraps(row), selected_from, selected_to }
+  bookmark = @bookmark_in_row(row)
+  Row { start, cells, wraps: @layout.wraps(row), selected_from, selected_to, bookmark }
+}
+
+fn Buffer.bookmark_in_row(self, row: Int) -> Int? {
+  (id, position) = try @bookmarks.in_line(@layout.start(row).line)
+  if @layout.row_of(position) == row { id } else { none }
 }
 
 // Returns whether the window moves down to show new output.
@@ -182,3 +195,20 @@ export fn Buffer.selection(self) -> Span? { kept_part(@history, try @selected) }
 // Returns the selected text in UTF-8, with a line feed wherever a line ended. It's empty if nothing
 // is selected.
 export fn Buffer.selected_text(self) -> Text { text_of(@history, @selection() else return "") }
+
+// Bookmarks a column of the current line, and returns the bookmark's id. Ids count up from 0. A
+// line has one bookmark at most, so if a shell redraws its prompt, this moves it and returns the
+// same id.
+export fn Buffer.add_bookmark(edit self, column: Int) -> Int fails Problem {
+  if column < 0 { fail :bad_position }
+  @bookmarks.mark(Position { line: @history.current_line, column })
+}
+
+// Returns where a bookmark is, or that it's gone.
+export fn Buffer.bookmark(self, id: Int) -> Bookmark { @bookmarks.get(id) }
+
+// Returns the id of the nearest bookmark that's kept in a line before this one.
+export fn Buffer.bookmark_before(self, line: Int) -> Int? { @bookmarks.before(line) }
+
+// Returns the id of the nearest bookmark that's kept in a line after this one.
+export fn Buffer.bookmark_after(self, line: Int) -> Int? { @bookmarks.after(line) }

@@ -208,3 +208,50 @@ test "a refused selection leaves the old one" {
   expect buffer.select(bad, at(0, 1)) fails :bad_position
   expect buffer.selected_text() == "ab"
 }
+
+test "a bookmark is gone once its line is dropped, by either limit" {
+  var buffer = buffer_of("", 9, 1, max_lines: 3)
+  first = buffer.add_bookmark(0)
+  buffer.print("$ ls\nout")
+  second = buffer.add_bookmark(3)
+  buffer.print("$ \n")
+  expect buffer.bookmark(first) == :at(at(0, 0))
+
+  buffer.end_line()
+  expect buffer.bookmark(first) == :gone and buffer.bookmark(second) == :at(at(1, 3))
+  buffer.print("x".repeat(996))
+  expect buffer.bookmark(second) == :gone
+
+  // Ids aren't used again.
+  expect buffer.add_bookmark(0) == 2 and buffer.bookmark(first) == :gone
+  expect buffer.bookmark(each(-1, 3, Int.min_value(), Int.max_value())) == :unknown
+}
+
+test "marking a line again moves its bookmark" {
+  var buffer = buffer_of("abc", 9, 1)
+  id = buffer.add_bookmark(3)
+  expect buffer.add_bookmark(1) == id
+  expect buffer.add_bookmark(-1) fails :bad_position
+  expect buffer.bookmark(id) == :at(at(0, 1))
+}
+
+test "a bookmark is shown on the row that has its cell" {
+  var buffer = buffer_of("abcde$ ", 9, 9)
+  id = buffer.add_bookmark(5)
+  expect buffer.visible_row(0)?.bookmark == id
+  buffer.resize(2, 9)
+  expect buffer.visible_row(2)?.bookmark == id
+  expect buffer.visible_row(each(0, 1, 3))?.bookmark is none
+}
+
+test "the previous and next prompts are found among those that are kept" {
+  var buffer = buffer_of("", 9, 1, max_lines: 6)
+  for _ in 0..3 {
+    _ = buffer.add_bookmark(0)
+    buffer.print("$ ls\nout\n")
+  }
+
+  lines = [Int.min_value(), 0, 2, 3, 4, 5, Int.max_value()]
+  expect lines.map(line => buffer.bookmark_before(line)) == [none, none, none, 1, 1, 2, 2]
+  expect lines.map(line => buffer.bookmark_after(line)) == [1, 1, 2, 2, none, none, none]
+}

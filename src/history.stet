@@ -10,6 +10,19 @@ pub data Position { line: Int, column: Int }
 
 Position is Ordered
 
+// Returns how many of the positions, which are in order, are at or before `limit`.
+pub fn count_up_to(positions: Deque<Position>, limit: Position) -> Int {
+  var low = 0, high = positions.size
+  if high > 0 and positions[high - 1] <= limit { return high }  // New output is near the end.
+
+  while low < high {
+    middle = (low + high) / 2
+    if positions[middle] <= limit { low = middle + 1 } else { high = middle }
+  }
+
+  low
+}
+
 // How much history to keep. Both counts include the current line, and a wide character is two
 // cells.
 pub data Limits { max_lines: Int, max_cells: Int }

@@ -1,6 +1,6 @@
 // Where each row of the history starts, in a window of one width.
 
-import ./history { History, Position }
+import ./history { History, Position, count_up_to }
 import ./line { Cell, start_of_character }
 
 // A narrower row couldn't hold a wide character.
@@ -39,17 +39,7 @@ pub fn Layout.cells(self, history: History, row: Int) -> [Cell] {
 }
 
 // Returns the last row that starts at or before `position`, or 0 if its line has been dropped.
-pub fn Layout.row_of(self, position: Position) -> Int {
-  var low = 0, high = @starts.size - 1
-  if @starts[high] <= position { return high }  // This is where most output goes.
-
-  while high - low > 1 {
-    middle = (low + high) / 2
-    if @starts[middle] <= position { low = middle } else { high = middle }
-  }
-
-  low
-}
+pub fn Layout.row_of(self, position: Position) -> Int { max(count_up_to(@starts, position) - 1, 0) }
 
 pub fn Layout.wrap_all(edit self, history: History, width: Width) {
   @width = width

@@ -108,9 +108,26 @@ static void test_selecting(void) {
   scrollback_drop_Buffer(&buffer);
 }
 
+static void test_bookmarks(void) {
+  scrollback_Buffer buffer = new_buffer(3, 100, 80, 9);
+  print(&buffer, U"hello\n");
+  int64_t id = scrollback_Buffer_add_bookmark(&buffer, 0).ok;
+  print(&buffer, U"$ ls\nfile\n");
+  scrollback_Bookmark bookmark = scrollback_Buffer_bookmark(&buffer, id);
+  CHECK(bookmark.kind == scrollback_Bookmark_at && bookmark.at.line == 1);
+  CHECK(scrollback_Buffer_visible_row(&buffer, 0).value.bookmark.is_some);
+  CHECK(scrollback_Buffer_bookmark_before(&buffer, 3).is_some && !scrollback_Buffer_bookmark_after(&buffer, 1).is_some);
+
+  print(&buffer, U"\n");
+  CHECK(scrollback_Buffer_bookmark(&buffer, id).kind == scrollback_Bookmark_gone);
+  CHECK(scrollback_Buffer_bookmark(&buffer, id + 1).kind == scrollback_Bookmark_unknown);
+  scrollback_drop_Buffer(&buffer);
+}
+
 int main(void) {
   test_rewrapping();
   test_bad_writes();
   test_scrolling();
   test_selecting();
+  test_bookmarks();
 }

@@ -25,3 +25,4 @@
   new text. If some of its lines are dropped, it copies the rest.
 - Copied text keeps a line's trailing spaces, if the terminal wrote them.
 - A line has one bookmark at most. Marking it again moves that bookmark, and erasing doesn't.
+- A search compares code points, so `é` doesn't match `e` or, ignoring case, `ß` match `ss`.

@@ -7,12 +7,14 @@ import ./src/history as histories { History }
 import ./src/layout as layouts { Layout, Width }
 import ./src/line as lines
 import ./src/problem
+import ./src/search
 import ./src/selection as spans { kept_part, text_of }
 
 pub type Bookmark = marks.Bookmark
 pub type Cell = lines.Cell
 pub type Character = lines.Character
 pub type Limits = histories.Limits
+pub type Matching = search.Matching
 pub type Position = histories.Position
 pub type Problem = problem.Problem
 pub type Span = spans.Span
@@ -212,3 +214,19 @@ export fn Buffer.bookmark_before(self, line: Int) -> Int? { @bookmarks.before(li
 
 // Returns the id of the nearest bookmark that's kept in a line after this one.
 export fn Buffer.bookmark_after(self, line: Int) -> Int? { @bookmarks.after(line) }
+
+// Returns where a UTF-8 query is found in the lines from `first_line` to `last_line`, in order.
+// Pass 0 and the largest integer to search everything. A hit may span rows but not lines, and hits
+// don't overlap. An empty query has none.
+export fn Buffer.search(
+  self,
+  query: [u8],
+  matching: Matching,
+  first_line: Int,
+  last_line: Int,
+) -> List<Span> fails Problem {
+  text = query.utf8() else fail :bad_query
+  first = max(first_line, @history.first_line)
+  last = min(last_line, @history.current_line)
+  search.find_all(@history, text, matching, first, last)
+}

@@ -255,3 +255,21 @@ test "the previous and next prompts are found among those that are kept" {
   expect lines.map(line => buffer.bookmark_before(line)) == [none, none, none, 1, 1, 2, 2]
   expect lines.map(line => buffer.bookmark_after(line)) == [1, 1, 2, 2, none, none, none]
 }
+
+test "a hit that spans rows can be selected, even after a resize" {
+  var buffer = buffer_of("ok\nan Error here", 4, 1)
+  [hit] = buffer.search("error", :ignore_case, 0, 1) else panic("there's one hit")
+  buffer.resize(5, 2)
+  buffer.select(hit.start, hit.end)
+  buffer.scroll_to(hit.start)
+  expect buffer.selected_text() == "Error" and buffer.highlights() == ["Er", "ror"]
+}
+
+test "a search covers the lines that were asked for and are kept" {
+  buffer = buffer_of("a\na\na\na", 4, 1, max_lines: 3)
+  everywhere = buffer.search("a", :exact, Int.min_value(), Int.max_value())
+  expect everywhere.map(hit => hit.start.line) == [1, 2, 3]
+  expect buffer.search("a", :exact, 2, 2) == [Span { start: at(2, 0), end: at(2, 1) }]
+  expect buffer.search("a", :exact, 3, 2) == []
+  expect buffer.search([0xff], :exact, 0, 3) fails :bad_query
+}

@@ -9,5 +9,7 @@ pub type Problem =
   | bad_character
   // A line or a column is negative, or the line hasn't been started yet.
   | bad_position
+  // A search's query isn't UTF-8.
+  | bad_query
   // The current line alone would have more cells than the whole history may.
   | line_too_long

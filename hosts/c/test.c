@@ -124,10 +124,26 @@ static void test_bookmarks(void) {
   scrollback_drop_Buffer(&buffer);
 }
 
+static void test_searching(void) {
+  scrollback_Buffer buffer = new_buffer(10, 100, 3, 9);
+  print(&buffer, U"a 日本x\n日本X");
+  scrollback_Bytes query = {(const uint8_t *)"本x", strlen("本x")};
+  scrollback_SpanListOrProblem hits = scrollback_Buffer_search(&buffer, query, scrollback_Matching_ignore_case, 0, INT64_MAX);
+  CHECK(hits.kind == scrollback_SpanListOrProblem_ok && hits.ok.size == 2);
+  CHECK_OK(scrollback_Buffer_select(&buffer, &hits.ok.data[1].start, &hits.ok.data[1].end));
+  CHECK(copies(&buffer, "本X"));
+  scrollback_drop_SpanList(&hits.ok);
+
+  query.size = 2;  // This cuts the first character short.
+  CHECK_FAILS(scrollback_Buffer_search(&buffer, query, scrollback_Matching_exact, 0, INT64_MAX), bad_query);
+  scrollback_drop_Buffer(&buffer);
+}
+
 int main(void) {
   test_rewrapping();
   test_bad_writes();
   test_scrolling();
   test_selecting();
   test_bookmarks();
+  test_searching();
 }

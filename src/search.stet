@@ -1,0 +1,72 @@
+// Finds text in the history's lines, by the Knuth-Morris-Pratt method. It takes time in proportion
+// to the text, even where a program has printed one character a million times.
+
+import unicode
+
+import ./history { History, Position }
+import ./line { Cell, start_of_character }
+import ./selection { Span }
+
+// Whether a search tells capital letters from small ones.
+pub type Matching = exact | ignore_case
+
+// `fallbacks[i]` is the size of the longest start of `chars` that also ends `chars[1..=i]`.
+type Pattern { matching: Matching, chars: List<Char>, fallbacks: List<Size> }
+
+// Returns the hits in the lines from `first_line` to `last_line`, which have to be in the history.
+pub fn find_all(
+  history: History,
+  query: Str,
+  matching: Matching,
+  first_line: Int,
+  last_line: Int,
+) -> List<Span> {
+  var hits = List<Span>()
+  if query.is_empty() { return hits }
+
+  pattern = Pattern.new(query, matching)
+  for line in first_line..=last_line { pattern.find_in(line, history.cells(line), edit hits) }
+  hits
+}
+
+fn key_of(char: Char, matching: Matching) -> Char {
+  if matching is :exact { return char }
+  if u32(char) < 0x80 { char.lower_ascii() } else { unicode.fold_char(char) }
+}
+
+fn Pattern.new(query: Str, matching: Matching) -> Pattern {
+  chars = query.char_list().map(char => key_of(char, matching))
+  var fallbacks: List<Size> = [0]
+  for i in 1..chars.size {
+    fallbacks.push(advance(chars, fallbacks, fallbacks[i - 1], chars[i]))
+  }
+
+  Pattern { matching, chars, fallbacks }
+}
+
+// Returns how many of `chars` match after one more character, given how many did before it.
+inline fn advance(chars: [Char], fallbacks: [Size], matched: Size, next: Char) -> Size {
+  var count = matched
+  while count > 0 and chars[count] != next { count = fallbacks[count - 1] }
+  if chars[count] == next { count + 1 } else { 0 }
+}
+
+fn Pattern.find_in(self, line: Int, cells: [Cell], edit hits: List<Span>) {
+  var matched: Size = 0
+  for column, cell in cells {
+    if cell.width == 0 { continue }
+    matched = advance(@chars, @fallbacks, matched, key_of(cell.code, @matching))
+    if matched < @chars.size { continue }
+
+    start = Position { line, column: step_back(cells, column, matched - 1) }
+    hits.push(Span { start, end: Position { line, column: column + cell.width } })
+    matched = 0
+  }
+}
+
+// Returns the column that's `count` characters before `column`.
+fn step_back(cells: [Cell], column: Size, count: Int) -> Size {
+  var at = column
+  for _ in 0..count { at = start_of_character(cells, at - 1) }
+  at
+}

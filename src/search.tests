@@ -1,0 +1,61 @@
+import ./helpers { history_of }
+
+// Returns each hit's line, start and end.
+fn found(text: Str, query: Str, matching: Matching = :exact) -> List<(Int, Int, Int)> {
+  history = history_of(text)
+  hits = find_all(history, query, matching, 0, history.current_line)
+  hits.map(hit => (hit.start.line, hit.start.column, hit.end.column))
+}
+
+test "hits are in order, and their columns count cells" {
+  expect found("日本 x\n\nx本 x", "本 x") == [(0, 2, 6), (2, 1, 5)]
+  expect found("a日", "日") == [(0, 1, 3)]
+}
+
+test "hits don't overlap, and a false start doesn't hide one" {
+  expect found("aaaaa", "aa") == [(0, 0, 2), (0, 2, 4)]
+  expect found("aabaabaaab", "aabaaab") == [(0, 3, 10)]
+}
+
+test "nothing is found across the end of a line, or for an empty query" {
+  expect found("ab\ncd", each("bc", "b\nc", "")) == []
+}
+
+test "case can be ignored, in any alphabet" {
+  expect found("Error ÉTÉ", each("eRROR", "été")) == []
+  expect found("Error ÉTÉ", "eRROR", :ignore_case) == [(0, 0, 5)]
+  expect found("Error ÉTÉ", "été", :ignore_case) == [(0, 6, 9)]
+}
+
+// The plain version tries every column, and starts again after each hit.
+fn found_plainly(text: [Char], query: [Char]) -> List<(Int, Int, Int)> {
+  var hits = List<(Int, Int, Int)>(), at = 0
+  while at + query.size <= text.size {
+    if text[at..at + query.size] == query {
+      hits.push((0, cells_in(text[..at]), cells_in(text[..at + query.size])))
+      at += query.size
+    } else {
+      at += 1
+    }
+  }
+
+  hits
+}
+
+fn cells_in(text: [Char]) -> Int { text.size + text.count(char => char == '日') }
+
+// Returns the text of this size whose wide characters are where `bits` has a 1.
+fn word(size: Int, bits: Int) -> Text {
+  List.filled_by(size, i => if (bits >> i) % 2 == 1 { "日" } else { "a" }).join("")
+}
+
+test "every short query finds what a plain search does, in every short line" {
+  size = each(1..=5)
+  for query_bits in 0..1 << size {
+    query = word(size, query_bits)
+    for text_bits in 0..1 << 8 {
+      text = word(8, text_bits)
+      expect found(text, query) == found_plainly(text.char_list(), query.char_list())
+    }
+  }
+}

@@ -1,0 +1,148 @@
+// A slow, plain scrollback, written from the spec and NOTES.md. It keeps characters and not cells,
+// never forgets a line, and wraps everything afresh whenever it's asked.
+
+import scrollback { Character, Limits, Position }
+
+pub data PlainRow { start: Position, characters: List<Character> }
+
+pub data Model {
+  limits: Limits,
+  width: Int,
+  height: Int,
+  lines: List<List<Character>> = [[]],
+  oldest: Int = 0,
+  bookmarks: List<Position> = [],
+  selection: (Position, Position)? = none,
+  reading: Position? = none,
+}
+
+pub fn cells_in(characters: [Character]) -> Int { characters.sum(each => Int(each.width)) }
+
+fn space(style: u64) -> Character { Character { style, code: 32, width: 1 } }
+
+// Returns what's left of a line if only the columns from `low` up to `high` are kept.
+fn cut_out(line: [Character], low: Int, high: Int) -> List<Character> {
+  var kept = List<Character>(), column = 0
+  for character in line {
+    inside = min(column + character.width, high) - max(column, low)
+    if inside == character.width {
+      kept.push(character)
+    } else if inside == 1 {
+      kept.push(space(character.style))
+    }
+
+    column += character.width
+  }
+
+  kept
+}
+
+pub fn Model.current(self) -> Int { @lines.size - 1 }
+
+fn Model.drop_until_within_limits(edit self) {
+  while @lines.size - @oldest > @limits.max_lines
+      or @lines[@oldest..].sum(line => cells_in(line)) > @limits.max_cells {
+    @oldest += 1
+  }
+}
+
+// Returns false if the write is refused.
+pub fn Model.overwrite(edit self, column: Int, characters: [Character]) -> Bool {
+  end = column + cells_in(characters)
+  if end > @limits.max_cells { return false }
+  if characters.is_empty() { return true }
+
+  var line = copy @lines[@current()]
+  while cells_in(line) < end { line.push(space(0)) }
+  @lines[@current()] = cut_out(line, 0, column) + characters + cut_out(line, end, cells_in(line))
+  @drop_until_within_limits()
+  true
+}
+
+pub fn Model.erase_from(edit self, column: Int) {
+  while cells_in(@lines[@current()]) > column { _ = @lines[@current()].pop() }
+}
+
+pub fn Model.end_line(edit self) {
+  @lines.push([])
+  @drop_until_within_limits()
+}
+
+pub fn Model.rows(self) -> List<PlainRow> {
+  var rows = List<PlainRow>()
+  for line in @oldest..@lines.size {
+    var row = PlainRow { start: Position { line, column: 0 }, characters: [] }, column = 0
+    for character in @lines[line] {
+      if cells_in(row.characters) + character.width > @width {
+        rows.push(row)
+        row = PlainRow { start: Position { line, column }, characters: [] }
+      }
+
+      row.characters.push(character)
+      column += character.width
+    }
+
+    rows.push(row)
+  }
+
+  rows
+}
+
+pub fn Model.row_of(self, position: Position) -> Int {
+  @rows().find_last_where(row => row.start <= position) else 0
+}
+
+fn Model.bottom(self) -> Int { max(@rows().size - @height, 0) }
+
+pub fn Model.top(self) -> Int {
+  if @reading is some(position) { min(@row_of(position), @bottom()) } else { @bottom() }
+}
+
+pub fn Model.scroll_to(edit self, position: Position) {
+  @reading = if @row_of(position) >= @bottom() { none } else { position }
+}
+
+pub fn Model.scroll_by(edit self, count: Int) {
+  rows = @rows()
+  if count != 0 {
+    @scroll_to(rows[(@top() + count).clamp(0, rows.size - 1)].start)
+  }
+}
+
+pub fn Model.add_bookmark(edit self, column: Int) -> Int {
+  line = @current()
+  @bookmarks.retain(bookmark => bookmark.line != line)
+  @bookmarks.push(Position { line, column })
+  @bookmarks.size - 1
+}
+
+// A character or a line's ending, and the positions on each side of it.
+pub data Piece { start: Position, end: Position, char: Char }
+
+// Returns the pieces of the history that the selection touches.
+pub fn Model.selected_pieces(self) -> List<Piece> {
+  (low, high) = @selection else return []
+  var pieces = List<Piece>()
+  for line in @oldest..@lines.size {
+    var start = Position { line, column: 0 }
+    for character in @lines[line] {
+      end = Position { line, column: start.column + character.width }
+      if low < end and start < high {
+        pieces.push(Piece { start, end, char: Char(character.code) })
+      }
+
+      start = end
+    }
+
+    end = Position { line: line + 1, column: 0 }
+    if low.line <= line < high.line { pieces.push(Piece { start, end, char: '\n' }) }
+  }
+
+  pieces
+}
+
+pub fn Model.select(edit self, a: Position, b: Position) {
+  @selection = if a == b { none } else { (min(a, b), max(a, b)) }
+  pieces = @selected_pieces()
+  @selection = if pieces.is_empty() { none } else { (pieces[0].start, pieces[pieces.size - 1].end) }
+}

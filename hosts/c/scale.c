@@ -1,0 +1,107 @@
+// Runs a large history through each call, checks the answers, and prints how long each part took.
+#include <string.h>
+#include <time.h>
+#include "check.h"
+
+enum { LINES = 200000, LINE_CELLS = 60, LONG_LINE_CELLS = 4000000, HEIGHT = 50 };
+
+static void lap(const char *what) {
+  static struct timespec last;
+  struct timespec now;
+  clock_gettime(CLOCK_MONOTONIC, &now);
+  if (what) printf("%8.1f ms  %s\n", (now.tv_sec - last.tv_sec) * 1e3 + (now.tv_nsec - last.tv_nsec) / 1e6, what);
+  last = now;
+}
+
+static scrollback_Text copy_all(scrollback_Buffer *buffer) {
+  scrollback_Position start = scrollback_Buffer_start(buffer), end = scrollback_Buffer_end(buffer);
+  CHECK_OK(scrollback_Buffer_select(buffer, &start, &end));
+  return scrollback_Buffer_selected_text(buffer);
+}
+
+static size_t count_hits(const scrollback_Buffer *buffer, const char *query) {
+  scrollback_Bytes bytes = {(const uint8_t *)query, strlen(query)};
+  scrollback_SpanListOrProblem hits = scrollback_Buffer_search(buffer, bytes, scrollback_Matching_ignore_case, 0, INT64_MAX);
+  CHECK(hits.kind == scrollback_SpanListOrProblem_ok);
+  size_t count = hits.ok.size;
+  scrollback_drop_SpanList(&hits.ok);
+  return count;
+}
+
+static void many_lines(void) {
+  // 58 letters and then one wide character.
+  scrollback_Character line[LINE_CELLS - 1];
+  for (int i = 0; i < LINE_CELLS - 2; i++) line[i] = (scrollback_Character){.code = 'a' + i % 26, .width = 1};
+  line[LINE_CELLS - 2] = (scrollback_Character){.code = 0x65e5, .width = 2};
+
+  scrollback_Buffer buffer = new_buffer(LINES + 1, INT64_MAX, 80, HEIGHT);
+  for (int i = 0; i < 10 * LINES; i++) {
+    if (i % 10 == 0) scrollback_Buffer_add_bookmark(&buffer, 0);
+    CHECK_OK(scrollback_Buffer_append(&buffer, (scrollback_CharacterSlice){line, LINE_CELLS - 1}));
+    scrollback_Buffer_end_line(&buffer);
+  }
+  CHECK(scrollback_Buffer_start(&buffer).line == 9 * LINES);
+  CHECK(scrollback_Buffer_bookmark_after(&buffer, 0).value == 9 * LINES / 10);
+  lap("write 2,000,000 lines, keeping 200,000");
+
+  scrollback_Text before = copy_all(&buffer);
+  CHECK(before.size == LINES * (58 + 3 + 1));
+  lap("copy them");
+
+  for (int width = 119; width >= 20; width--) CHECK_OK(scrollback_Buffer_resize(&buffer, width, HEIGHT));
+  CHECK(scrollback_Buffer_row_count(&buffer) == 3 * LINES + 1);
+  lap("resize 100 times");
+
+  for (int page = 0; page < 10000; page++) {
+    scrollback_Buffer_scroll_by(&buffer, -HEIGHT);
+    for (int i = 0; i < HEIGHT; i++) CHECK(scrollback_Buffer_visible_row(&buffer, i).value.selected_to == 20);
+  }
+  lap("read 10,000 screens");
+
+  CHECK(count_hits(&buffer, "EF日") == LINES);
+  lap("search them");
+
+  CHECK_OK(scrollback_Buffer_resize(&buffer, 2, HEIGHT));
+  scrollback_Text after = scrollback_Buffer_selected_text(&buffer);
+  CHECK(after.size == before.size && memcmp(after.data, before.data, after.size) == 0);
+  lap("resize to 2 columns, and copy again");
+
+  scrollback_drop_Text(&before);
+  scrollback_drop_Text(&after);
+  scrollback_drop_Buffer(&buffer);
+}
+
+// Each part here would take hours if a call's time grew with the size of the line.
+static void one_long_line(void) {
+  scrollback_Buffer buffer = new_buffer(LINES, LONG_LINE_CELLS, 80, HEIGHT);
+  scrollback_Character character = {.code = 'x', .width = 1};
+  scrollback_CharacterSlice one = {&character, 1};
+  lap(NULL);
+
+  for (int i = 0; i < LONG_LINE_CELLS; i++) CHECK_OK(scrollback_Buffer_append(&buffer, one));
+  CHECK(scrollback_Buffer_append(&buffer, one).failed == scrollback_Problem_line_too_long);
+  lap("write a line of 4,000,000 cells, one at a time");
+
+  character.code = 'a';
+  for (int i = 0; i < LONG_LINE_CELLS; i++) CHECK(scrollback_Buffer_overwrite(&buffer, i, one).ok == i + 1);
+  CHECK(scrollback_Buffer_row_count(&buffer) == LONG_LINE_CELLS / 80);
+  lap("overwrite it, one at a time");
+
+  static char query[1000001];
+  memset(query, 'a', sizeof query - 1);
+  CHECK(count_hits(&buffer, query) == 4);
+  query[sizeof query - 2] = 'b';
+  CHECK(count_hits(&buffer, query) == 0);
+  lap("search it twice for 1,000,000 characters");
+
+  for (int i = LONG_LINE_CELLS - 1; i >= 0; i--) CHECK_OK(scrollback_Buffer_erase_from(&buffer, i));
+  CHECK(scrollback_Buffer_row_count(&buffer) == 1);
+  lap("erase it, one at a time");
+  scrollback_drop_Buffer(&buffer);
+}
+
+int main(void) {
+  lap(NULL);
+  many_lines();
+  one_long_line();
+}

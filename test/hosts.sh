@@ -11,5 +11,9 @@ compile() {
 compile test
 dist/test
 
+compile demo
+dist/demo >dist/demo.txt
+diff -u hosts/c/demo.expected dist/demo.txt
+
 compile scale
 dist/scale

@@ -1,0 +1,151 @@
+// A toy terminal. It plays a short session into the library, and draws its window as that's resized.
+#include <stdio.h>
+#include <stdlib.h>
+#include <string.h>
+#include <uchar.h>
+#include <unistd.h>
+#include "scrollback.h"
+
+typedef struct {
+  scrollback_Buffer buffer;
+  int width, height;
+  int64_t cursor;  // A column of the unwrapped current line, so a resize leaves it right.
+  uint64_t style;  // Here that's just an ANSI color's number.
+} Terminal;
+
+static void require(bool is_ok, const char *what) {
+  if (is_ok) return;
+  fprintf(stderr, "The library refused to %s.\n", what);
+  exit(1);
+}
+
+static void new_line(Terminal *terminal) {
+  scrollback_Buffer_end_line(&terminal->buffer);
+  terminal->cursor = 0;
+}
+
+static void carriage_return(Terminal *terminal) {
+  scrollback_Position cursor = {scrollback_Buffer_end(&terminal->buffer).line, terminal->cursor};
+  terminal->cursor -= scrollback_Buffer_place_of(&terminal->buffer, &cursor).value.column;
+}
+
+static void put(Terminal *terminal, char32_t code) {
+  // A real terminal would ask wcwidth, and pass a whole run of characters at once.
+  scrollback_Character character = {.style = terminal->style, .code = code, .width = code >= 0x2e80 ? 2 : 1};
+  scrollback_IntOrProblem written =
+      scrollback_Buffer_overwrite(&terminal->buffer, terminal->cursor, (scrollback_CharacterSlice){&character, 1});
+
+  // Output is untrusted, so a refusal mustn't end the terminal. This one discards the character.
+  if (written.kind == scrollback_IntOrProblem_ok) terminal->cursor = written.ok;
+}
+
+// Understands line endings, carriage returns, ESC [ n m (color) and ESC [ K (erase).
+static void feed(Terminal *terminal, const char32_t *text) {
+  for (; *text; text++) {
+    if (*text == '\n') {
+      new_line(terminal);
+    } else if (*text == '\r') {
+      carriage_return(terminal);
+    } else if (text[0] == '\033' && text[1] == '[') {
+      uint64_t number = 0;
+      for (text += 2; *text >= '0' && *text <= '9'; text++) number = number * 10 + (*text - '0');
+      if (*text == 0) return;
+      if (*text == 'm') terminal->style = number;
+      if (*text == 'K') scrollback_Buffer_erase_from(&terminal->buffer, terminal->cursor);
+    } else {
+      put(terminal, *text);
+    }
+  }
+}
+
+static int64_t prompt(Terminal *terminal) {
+  int64_t id = scrollback_Buffer_add_bookmark(&terminal->buffer, terminal->cursor).ok;
+  feed(terminal, U"\033[32m$\033[0m ");
+  return id;
+}
+
+static void print_utf8(uint32_t code) {
+  int extra = (code >= 0x80) + (code >= 0x800) + (code >= 0x10000);
+  putchar((int[]){0, 0xc0, 0xe0, 0xf0}[extra] | code >> 6 * extra);
+  while (extra--) putchar(0x80 | (code >> 6 * extra & 0x3f));
+}
+
+// A * marks a prompt's row, and a \ a row that wraps. Colors and the selection need a real terminal.
+static void draw(const Terminal *terminal, const char *title) {
+  bool has_color = isatty(STDOUT_FILENO);
+  printf("\n%s\n", title);
+  for (int y = 0; y < terminal->height; y++) {
+    scrollback_RowOrNone found = scrollback_Buffer_visible_row(&terminal->buffer, y);
+    if (!found.is_some) break;
+
+    scrollback_Row row = found.value;
+    printf("%c |", row.bookmark.is_some ? '*' : ' ');
+    for (int x = 0; x < (int)row.cells.size; x++) {
+      scrollback_Cell cell = row.cells.data[x];
+      if (cell.width == 0) continue;  // It's the right half of the character before it.
+      if (has_color) printf("\033[%d%sm", (int)cell.style, row.selected_from <= x && x < row.selected_to ? ";7" : "");
+      print_utf8(cell.code);
+      if (has_color) printf("\033[0m");
+    }
+    printf("%*s%c\n", terminal->width - (int)row.cells.size, "", row.wraps ? '\\' : '|');
+  }
+
+  scrollback_Text text = scrollback_Buffer_selected_text(&terminal->buffer);
+  printf("The selection copies \"%.*s\".\n", (int)text.size, text.size ? text.data : "");
+  scrollback_drop_Text(&text);
+}
+
+static void resize(Terminal *terminal, int width) {
+  scrollback_NothingOrProblem resized = scrollback_Buffer_resize(&terminal->buffer, width, terminal->height);
+  require(resized.kind == scrollback_NothingOrProblem_ok, "resize");
+  terminal->width = width;
+}
+
+// Selects the first hit, and scrolls to the prompt above it.
+static void find(Terminal *terminal, const char *query) {
+  scrollback_Buffer *buffer = &terminal->buffer;
+  scrollback_Bytes bytes = {(const uint8_t *)query, strlen(query)};
+  scrollback_SpanListOrProblem hits = scrollback_Buffer_search(buffer, bytes, scrollback_Matching_ignore_case, 0, INT64_MAX);
+  require(hits.kind == scrollback_SpanListOrProblem_ok, "search");
+
+  if (hits.ok.size > 0) {
+    scrollback_Span hit = hits.ok.data[0];
+    scrollback_Buffer_select(buffer, &hit.start, &hit.end);
+    scrollback_IntOrNone id = scrollback_Buffer_bookmark_before(buffer, hit.start.line);
+    scrollback_Position top = id.is_some ? scrollback_Buffer_bookmark(buffer, id.value).at : hit.start;
+    scrollback_Buffer_scroll_to(buffer, &top);
+  }
+  scrollback_drop_SpanList(&hits.ok);
+}
+
+static void report(const Terminal *terminal, const char *name, int64_t id) {
+  scrollback_Bookmark bookmark = scrollback_Buffer_bookmark(&terminal->buffer, id);
+  if (bookmark.kind == scrollback_Bookmark_at) printf("The %s prompt is in line %d.\n", name, (int)bookmark.at.line);
+  if (bookmark.kind == scrollback_Bookmark_gone) printf("The %s prompt is gone.\n", name);
+}
+
+int main(void) {
+  scrollback_Limits limits = {.max_lines = 10, .max_cells = 10000};
+  scrollback_BufferOrProblem made = scrollback_Buffer_new(&limits, 44, 5);
+  require(made.kind == scrollback_BufferOrProblem_ok, "make a buffer");
+  Terminal terminal = {.buffer = made.ok, .width = 44, .height = 5};
+
+  int64_t first = prompt(&terminal);
+  feed(&terminal, U"git pull\nfetching 10% of 3 objects\rfetching 90%\rfetched\033[K\n");
+  int64_t second = prompt(&terminal);
+  feed(&terminal, U"make docs\n\033[31merror\033[0m: can't open 日本語の説明書.txt\nmake: stopped\n");
+  prompt(&terminal);
+  feed(&terminal, U"ls\nMakefile  README.md  src\n");
+  prompt(&terminal);
+
+  find(&terminal, "open 日本語の説明書");
+  draw(&terminal, "After a search, at 44 columns:");
+  resize(&terminal, 21);
+  draw(&terminal, "At 21 columns:");
+  feed(&terminal, U"seq 3\n1\n2\n3");
+  resize(&terminal, 30);
+  draw(&terminal, "At 30 columns, after more output has filled the history:");
+  report(&terminal, "first", first);
+  report(&terminal, "second", second);
+  scrollback_drop_Buffer(&terminal.buffer);
+}

@@ -1,0 +1,26 @@
+
+After a search, at 44 columns:
+* |$ make docs                                 |
+  |error: can't open 日本語の説明書.txt        |
+  |make: stopped                               |
+* |$ ls                                        |
+  |Makefile  README.md  src                    |
+The selection copies "open 日本語の説明書".
+
+At 21 columns:
+* |$ make docs          |
+  |error: can't open 日 \
+  |本語の説明書.txt     |
+  |make: stopped        |
+* |$ ls                 |
+The selection copies "open 日本語の説明書".
+
+At 30 columns, after more output has filled the history:
+* |$ make docs                   |
+  |error: can't open 日本語の説明\
+  |書.txt                        |
+  |make: stopped                 |
+* |$ ls                          |
+The selection copies "open 日本語の説明書".
+The first prompt is gone.
+The second prompt is in line 2.

@@ -5,7 +5,7 @@ pub module
 import ./src/bookmarks as marks { Bookmarks }
 import ./src/history as histories { History }
 import ./src/layout as layouts { Layout, Width }
-import ./src/line as lines
+import ./src/line as lines { is_whole }
 import ./src/problem
 import ./src/search
 import ./src/selection as spans { kept_part, text_of }
@@ -52,9 +52,24 @@ pub type Buffer {
   selected: Span? = none,
   bookmarks: Bookmarks = Bookmarks.new(),
 }
+  // **Bounded.** Whole lines are dropped, oldest first, and only to stay within the limits.
+  claim @history.is_within_limits()
+  claim every method {
+    @history.continues(old @history) and @history.dropped_only_what_it_had_to(old @history)
+  }
+  // **Rows.** They're never out of date.
+  claim @layout.fits(@history)
+  claim if @selected is some(span) {
+    @history.has_reached(span.start) and @history.has_reached(span.end)
+  }
 
 // Makes a buffer that has one empty line, for a window of `width` columns and `height` rows.
 export fn Buffer.new(limits: Limits, width: Int, height: Int) -> Buffer fails Problem {
+  claim succeeds == (limits.max_lines >= 1 and limits.max_cells >= 1 and width >= 2 and height >= 1)
+  claim if succeeds {
+    result.history.limits == limits and result.layout.width == width and result.height == height
+  }
+
   history = History.new(limits)
   layout = Layout.new(history, Width.of(width) else fail :bad_size)
   Buffer { history, layout, height: Height.of(height) else fail :bad_size }
@@ -122,6 +137,17 @@ fn Buffer.last_top_row(self) -> Int { max(@layout.row_count() - @height, 0) }
 // Returns the row that's `index` rows below the top of the window, or none if that's outside the
 // window or below the current line.
 export fn Buffer.visible_row(self, index: Int) -> Row? {
+  claim (result is not none) == (0 <= index < @height and @top_row() + index < @row_count())
+
+  // **No split.** A row is whole characters from one line, and fits in the window.
+  claim if result is some(row) {
+    is_whole(row.cells)
+      and row.cells.size <= @layout.width
+      and @history.has_line(row.start.line)
+      and row.cells
+        == @history.cells(row.start.line)[row.start.column..row.start.column + row.cells.size]
+  }
+
   top = @top_row()
   if not 0 <= index < min(@height, @layout.row_count() - top) { return none }
 
@@ -133,7 +159,28 @@ export fn Buffer.visible_row(self, index: Int) -> Row? {
   Row { start, cells, wraps: @layout.wraps(row), selected_from, selected_to, bookmark }
 }
 
+// **Rows.** Each row starts where the one above it stopped, so no text is missed or shown twice. A
+// line wraps only where its next character doesn't fit.
+pub proof fn rows_join_up(buffer: Buffer, index: Int) {
+  require 0 <= index < Int.max_value()
+  claim if buffer.visible_row(index) is some(row) and buffer.visible_row(index + 1) is some(next) {
+    end = row.start.column + row.cells.size
+    if row.wraps {
+      next.start.line == row.start.line
+        and next.start.column == end
+        and next.cells.size > 0
+        and row.cells.size + next.cells[0].width > buffer.layout.width
+    } else {
+      end == buffer.history.cells(row.start.line).size
+        and next.start.line == row.start.line + 1
+        and next.start.column == 0
+    }
+  }
+}
+
 fn Buffer.bookmark_in_row(self, row: Int) -> Int? {
+  proved require 0 <= row < @row_count()
+
   (id, position) = try @bookmarks.in_line(@layout.start(row).line)
   if @layout.row_of(position) == row { id } else { none }
 }

@@ -1,7 +1,9 @@
 // The lines that are kept. Nothing here knows the window's width, so a resize can't change the text
 // or drop any of it.
 
-import ./line { Cell, Character, Line, total_width }
+must only panic explicitly
+
+import ./line { Cell, Character, Line, is_whole, total_width }
 import ./problem { Problem }
 
 // A place in the text, just before a cell. Lines are numbered from 0 and never renumbered, and
@@ -10,12 +12,25 @@ pub data Position { line: Int, column: Int }
 
 Position is Ordered
 
+pub spec fn is_in_order(positions: Deque<Position>) -> Bool {
+  every j in 0..positions.size {
+    every i in 0..j { positions[i] < positions[j] }
+  }
+}
+
 // Returns how many of the positions, which are in order, are at or before `limit`.
 pub fn count_up_to(positions: Deque<Position>, limit: Position) -> Int {
+  claim 0 <= result <= positions.size
+  claim result == 0 or positions[result - 1] <= limit
+  claim result == positions.size or limit < positions[result]
+
   var low = 0, high = positions.size
   if high > 0 and positions[high - 1] <= limit { return high }  // New output is near the end.
 
   while low < high {
+    invariant low == 0 or positions[low - 1] <= limit
+    invariant high == positions.size or limit < positions[high]
+
     middle = (low + high) / 2
     if positions[middle] <= limit { low = middle + 1 } else { high = middle }
   }
@@ -35,14 +50,60 @@ pub type History {
   ended_cells: Int = 0,
   current: Line = Line.new(),
 }
+  claim 0 <= @first_line and @current_line - @first_line == @ended.size
+  claim @ended_cells == @ended.items().sum(line => line.cells.size)
+  claim @limits.max_lines >= 1 and @limits.max_cells >= 1
+
+pub spec fn History.has_line(self, line: Int) -> Bool { @first_line <= line <= @current_line }
+
+pub spec fn History.cell_count(self) -> Int {
+  @ended.items().sum(line => line.cells.size) + @current.cells.size
+}
+
+pub spec fn History.is_within_limits(self) -> Bool {
+  @current_line - @first_line + 1 <= @limits.max_lines and @cell_count() <= @limits.max_cells
+}
+
+// Says that lines have only gone from the old end, and that those which had ended are still whole.
+pub spec fn History.continues(self, earlier: History) -> Bool {
+  @limits == earlier.limits
+    and earlier.first_line <= @first_line
+    and earlier.current_line <= @current_line
+    and every line in @first_line..earlier.current_line { @cells(line) == earlier.cells(line) }
+}
+
+// Says that if lines were dropped, keeping the last of them would have broken a limit.
+pub spec fn History.dropped_only_what_it_had_to(self, earlier: History) -> Bool {
+  last = @first_line - 1
+  not earlier.has_line(last)
+    or @current_line - last + 1 > @limits.max_lines
+    or @cell_count() + earlier.cells(last).size > @limits.max_cells
+}
+
+// Says that the current line has only changed from column `first` to `last`, or by ending at
+// `last`.
+pub spec fn History.is_edit_of(self, earlier: History, first: Int, last: Int) -> Bool {
+  before = earlier.current.cells
+  after = @current.cells
+  @continues(earlier)
+    and @current_line == earlier.current_line
+    and (after.size == before.size or after.size == last)
+    and every i in 0..min(before.size, after.size) {
+      if i < first - 1 or i > last { after[i] == before[i] }
+    }
+}
 
 pub fn History.new(limits: Limits) -> History fails Problem {
+  claim fails == (limits.max_lines < 1 or limits.max_cells < 1)
+  claim if succeeds { result.limits == limits and result.is_within_limits() }
+
   if limits.max_lines < 1 or limits.max_cells < 1 { fail :bad_limit }
   History { limits }
 }
 
 pub fn History.cells(self, line: Int) -> [Cell] {
-  require @first_line <= line <= @current_line
+  proved require @has_line(line)
+  claim is_whole(result) and every cell in result { cell.code != '\n' }
 
   if line == @current_line { @current.cells } else { @ended[line - @first_line].cells }
 }
@@ -60,6 +121,18 @@ pub fn History.has_reached(self, position: Position) -> Bool {
 
 // Writes over the current line from `column` on, and returns the column after what it wrote.
 pub fn History.overwrite(edit self, column: Int, characters: [Character]) -> Int fails Problem {
+  proved require @is_within_limits()
+  claim succeeds
+    == (characters.all(character => character.is_valid())
+      and 0 <= column <= @limits.max_cells - total_width(characters))
+  claim if fails { identical(self, old self) }
+  claim @is_within_limits() and @continues(old self) and @current_line == old @current_line
+
+  claim @dropped_only_what_it_had_to(old self)
+  claim if succeeds {
+    0 <= column <= result and @is_edit_of(old self, column, result)
+  }
+
   if column < 0 { fail :bad_position }
   if not characters.all(character => character.is_valid()) { fail :bad_character }
   width = total_width(characters)
@@ -71,11 +144,24 @@ pub fn History.overwrite(edit self, column: Int, characters: [Character]) -> Int
 }
 
 pub fn History.erase_from(edit self, column: Int) fails Problem {
+  claim if fails { identical(self, old self) }
+  claim @continues(old self) and @cell_count() <= (old self).cell_count()
+  claim @first_line == old @first_line and @current_line == old @current_line
+  claim @is_edit_of(old self, @end().column, @end().column)
+
   if column < 0 { fail :bad_position }
   @current.erase_from(min(column, @current.cells.size))
 }
 
 pub fn History.end_line(edit self) {
+  proved require @is_within_limits()
+  claim @is_within_limits() and @continues(old self) and @current_line == old @current_line + 1
+  claim @dropped_only_what_it_had_to(old self)
+  claim @cells(@current_line).is_empty()
+  claim if @has_line(old @current_line) {
+    @cells(old @current_line) == (old self).cells(old @current_line)
+  }
+
   // The copy has no spare room, and the current line keeps its memory for the next one.
   @ended.push_back(copy @current)
   @ended_cells += @current.cells.size

@@ -1,5 +1,7 @@
 // One line of text, as a row of cells with no limit on its width.
 
+must only panic explicitly
+
 // A character as the terminal gives it. `code` is its Unicode code point, and `width` is 1 or 2.
 // The library keeps `style` and gives it back, and the terminal decides what its bits mean.
 pub data Character { style: u64, code: u32, width: u8 }
@@ -16,15 +18,46 @@ pub fn Character.is_valid(self) -> Bool {
 
 // Returns how many cells the characters take.
 pub fn total_width(characters: [Character]) -> Int {
+  claim result >= 0
+
   characters.sum(character => Int(character.width))
 }
 
-pub type Line { pub readonly cells: List<Cell> = [] }
+// Says whether the cells can be cut before `column` without splitting a wide character.
+pub spec fn is_boundary(cells: [Cell], column: Int) -> Bool {
+  column == cells.size or (0 <= column < cells.size and cells[column].width != 0)
+}
 
-pub fn Line.new() -> Line { Line {} }
+// Says whether the cell at `i` is a narrow character, or half of a wide one beside its other half.
+spec fn is_whole_at(cells: [Cell], i: Int) -> Bool {
+  0 <= i < cells.size and match cells[i].width {
+    0 => i > 0 and cells[i - 1] == Cell { ..cells[i], width: 2 }
+    1 => true
+    2 => i + 1 < cells.size and cells[i + 1] == Cell { ..cells[i], width: 0 }
+    else => false
+  }
+}
+
+pub spec fn is_whole(cells: [Cell]) -> Bool {
+  every i in 0..cells.size { is_whole_at(cells, i) }
+}
+
+pub type Line { pub readonly cells: List<Cell> = [] }
+  claim is_whole(@cells)
+  claim every cell in @cells { cell.code != '\n' }
+
+pub fn Line.new() -> Line {
+  claim result.cells.is_empty()
+
+  Line {}
+}
 
 // Returns `column`, or the column before it if it's in the middle of a wide character.
 pub fn start_of_character(cells: [Cell], column: Size) -> Size {
+  proved require is_whole(cells)
+  claim column - 1 <= result <= column
+  claim if column <= cells.size { is_boundary(cells, result) }
+
   if column < cells.size and cells[column].width == 0 { column - 1 } else { column }
 }
 
@@ -32,7 +65,17 @@ fn space(style: u64) -> Cell { Cell { style, code: ' ', width: 1 } }
 
 // Replaces the cells from `column` on with the characters. A gap before `column` is filled with
 // spaces, and if only half of a wide character is replaced, its other half becomes a space.
-pub fn Line.overwrite(edit self, column: Size, characters: [Character]) {
+pub fn Line.overwrite(edit self, column: Int, characters: [Character]) {
+  proved require 0 <= column <= Int.max_value() - total_width(characters)
+  proved require characters.all(character => character.is_valid())
+  spec stop = column + total_width(characters)
+
+  claim @cells.size
+    == if characters.is_empty() { old @cells.size } else { max(old @cells.size, stop) }
+  claim every i in 0..old @cells.size {
+    if characters.is_empty() or i < column - 1 or i > stop { @cells[i] == (old @cells)[i] }
+  }
+
   if characters.is_empty() { return }
 
   end = column + total_width(characters)
@@ -41,7 +84,16 @@ pub fn Line.overwrite(edit self, column: Size, characters: [Character]) {
   if @cells[end - 1].width == 2 { @cells[end] = space(@cells[end].style) }
 
   var at = column
-  for character in characters {
+  for done, character in characters {
+    invariant at == column + total_width(characters[..done]) and column <= at <= end
+    invariant @cells.size == max(old @cells.size, end)
+    invariant every i in 0..@cells.size {
+      if i < at or i >= end { is_whole_at(@cells, i) }
+    }
+
+    invariant at == 0 or @cells[at - 1].width != 2
+    invariant is_boundary(@cells, end)
+
     cell = Cell { style: character.style, code: Char(character.code), width: character.width }
     @cells[at] = cell
     if cell.width == 2 { @cells[at + 1] = Cell { ..cell, width: 0 } }
@@ -51,5 +103,8 @@ pub fn Line.overwrite(edit self, column: Size, characters: [Character]) {
 
 // Removes every character that has a cell at or after `column`.
 pub fn Line.erase_from(edit self, column: Size) {
+  claim min(column - 1, old @cells.size) <= @cells.size <= min(column, old @cells.size)
+  claim @cells == (old @cells)[..@cells.size]
+
   @cells.truncate(start_of_character(@cells, column))
 }

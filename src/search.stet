@@ -4,7 +4,7 @@
 import unicode
 
 import ./history { History, Position }
-import ./line { Cell, start_of_character }
+import ./line { Cell, is_whole, start_of_character }
 import ./selection { Span }
 
 // Whether a search tells capital letters from small ones.
@@ -13,7 +13,7 @@ pub type Matching = exact | ignore_case
 // `fallbacks[i]` is the size of the longest start of `chars` that also ends `chars[1..=i]`.
 type Pattern { matching: Matching, chars: List<Char>, fallbacks: List<Size> }
 
-// Returns the hits in the lines from `first_line` to `last_line`, which have to be in the history.
+// Returns the hits in the lines from `first_line` to `last_line`.
 pub fn find_all(
   history: History,
   query: Str,
@@ -21,6 +21,8 @@ pub fn find_all(
   first_line: Int,
   last_line: Int,
 ) -> List<Span> {
+  proved require history.first_line <= first_line and last_line <= history.current_line
+
   var hits = List<Span>()
   if query.is_empty() { return hits }
 
@@ -52,6 +54,8 @@ inline fn advance(chars: [Char], fallbacks: [Size], matched: Size, next: Char) -
 }
 
 fn Pattern.find_in(self, line: Int, cells: [Cell], edit hits: List<Span>) {
+  proved require is_whole(cells)
+
   var matched: Size = 0
   for column, cell in cells {
     if cell.width == 0 { continue }
@@ -66,6 +70,8 @@ fn Pattern.find_in(self, line: Int, cells: [Cell], edit hits: List<Span>) {
 
 // Returns the column that's `count` characters before `column`.
 fn step_back(cells: [Cell], column: Size, count: Int) -> Size {
+  proved require is_whole(cells)
+
   var at = column
   for _ in 0..count { at = start_of_character(cells, at - 1) }
   at

@@ -1,14 +1,28 @@
 // Stretches of the history's text, and what they copy. Nothing here knows where rows wrap.
 
 import ./history { History, Position }
-import ./line { Cell, start_of_character }
+import ./line { Cell, is_boundary, is_whole, start_of_character }
 
 // The text from `start` up to `end`, which isn't included.
 pub data Span { start: Position, end: Position }
 
+pub spec fn is_between_characters(history: History, position: Position) -> Bool {
+  history.has_line(position.line) and is_boundary(history.cells(position.line), position.column)
+}
+
+// Says that the span isn't empty, is all in the history, and splits no wide character.
+pub spec fn is_kept(history: History, span: Span) -> Bool {
+  span.start < span.end
+    and is_between_characters(history, span.start)
+    and is_between_characters(history, span.end)
+}
+
 // Returns the part of the span that's in the history, widened to whole characters, or none if
 // that's empty.
 pub fn kept_part(history: History, span: Span) -> Span? {
+  proved require history.has_reached(span.start) and history.has_reached(span.end)
+  claim if result is some(part) { is_kept(history, part) }
+
   if span.start >= span.end or span.end <= history.start() { return none }
 
   first = max(span.start, history.start())
@@ -20,6 +34,8 @@ pub fn kept_part(history: History, span: Span) -> Span? {
 }
 
 fn boundary_before(cells: [Cell], column: Int) -> Int {
+  proved require is_whole(cells) and column >= 0
+
   start_of_character(cells, min(column, cells.size))
 }
 
@@ -28,8 +44,10 @@ fn boundary_after(cells: [Cell], column: Int) -> Int {
   if cells[column].width == 0 { column + 1 } else { column }
 }
 
-// Returns the text of a span that `kept_part` gave, with a line feed for each line that ends in it.
+// Returns a span's text, with a line feed for each line that ends in it.
 pub fn text_of(history: History, span: Span) -> Text {
+  proved require is_kept(history, span)
+
   var text = "", column = span.start.column
   for line in span.start.line..span.end.line {
     add_cells(edit text, history.cells(line)[column..])

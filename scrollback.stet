@@ -8,7 +8,7 @@ import ./src/layout as layouts { Layout, Width }
 import ./src/line as lines { is_whole }
 import ./src/problem
 import ./src/search
-import ./src/selection as spans { kept_part, text_of }
+import ./src/selection as spans { is_kept, kept_part, spanned_text, text_of }
 
 pub type Bookmark = marks.Bookmark
 pub type Cell = lines.Cell
@@ -106,6 +106,17 @@ export fn Buffer.end_line(edit self) {
 
 // Rewraps the history for a window of a new size.
 export fn Buffer.resize(edit self, width: Int, height: Int) fails Problem {
+  claim succeeds == (width >= 2 and height >= 1)
+  claim if succeeds {
+    @layout.width == width and @height == height
+  } else {
+    identical(self, old self)
+  }
+
+  // **Same text.** A resize changes only the rows, so the selection copies what it did before.
+  claim identical(self, Buffer { ..old self, layout: @layout, height: @height })
+  claim @selected_text() == (old self).selected_text()
+
   new_width = Width.of(width) else fail :bad_size
   @height = Height.of(height) else fail :bad_size
   if new_width != @layout.width { @layout.wrap_all(@history, new_width) }
@@ -232,6 +243,10 @@ export fn Buffer.place_of(self, position: Position) -> Place? {
 // selected if either half is. Whatever has been dropped, or is past the end of its line, is left
 // out.
 export fn Buffer.select(edit self, anchor: Position, pointer: Position) fails Problem {
+  spec span = Span { start: min(anchor, pointer), end: max(anchor, pointer) }
+
+  claim if is_kept(@history, span) { succeeds and @selection() == span }
+
   if not (@history.has_reached(anchor) and @history.has_reached(pointer)) { fail :bad_position }
   @selected = kept_part(@history, Span { start: min(anchor, pointer), end: max(anchor, pointer) })
 }
@@ -239,11 +254,26 @@ export fn Buffer.select(edit self, anchor: Position, pointer: Position) fails Pr
 export fn Buffer.clear_selection(edit self) { @selected = none }
 
 // Returns what's left of the selection, or none if nothing is.
-export fn Buffer.selection(self) -> Span? { kept_part(@history, try @selected) }
+export fn Buffer.selection(self) -> Span? {
+  // **No split.**
+  claim if result is some(span) { is_kept(@history, span) }
+
+  kept_part(@history, try @selected)
+}
 
 // Returns the selected text in UTF-8, with a line feed wherever a line ended. It's empty if nothing
 // is selected.
-export fn Buffer.selected_text(self) -> Text { text_of(@history, @selection() else return "") }
+export fn Buffer.selected_text(self) -> Text {
+  // **No added breaks.**
+  claim if @selection() is some(span) {
+    result.bytes == spanned_text(@history, span)
+      and result.bytes.count_of('\n') == span.end.line - span.start.line
+  } else {
+    result.is_empty()
+  }
+
+  text_of(@history, @selection() else return "")
+}
 
 // Bookmarks a column of the current line, and returns the bookmark's id. Ids count up from 0. A
 // line has one bookmark at most, so if a shell redraws its prompt, this moves it and returns the

@@ -1,5 +1,7 @@
 // Stretches of the history's text, and what they copy. Nothing here knows where rows wrap.
 
+must only panic explicitly
+
 import ./history { History, Position }
 import ./line { Cell, is_boundary, is_whole, start_of_character }
 
@@ -22,6 +24,7 @@ pub spec fn is_kept(history: History, span: Span) -> Bool {
 pub fn kept_part(history: History, span: Span) -> Span? {
   proved require history.has_reached(span.start) and history.has_reached(span.end)
   claim if result is some(part) { is_kept(history, part) }
+  claim if is_kept(history, span) { result == span }
 
   if span.start >= span.end or span.end <= history.start() { return none }
 
@@ -40,16 +43,52 @@ fn boundary_before(cells: [Cell], column: Int) -> Int {
 }
 
 fn boundary_after(cells: [Cell], column: Int) -> Int {
+  proved require column >= 0
+
   if column >= cells.size { return cells.size }
   if cells[column].width == 0 { column + 1 } else { column }
+}
+
+// The UTF-8 of the characters in some cells, with a wide one just once.
+spec fn utf8_of(cells: [Cell]) -> [u8] {
+  cells.flat_map(cell => if cell.width == 0 { [] } else { "{cell.code}".bytes })
+}
+
+// The text from `start` to the beginning of `line`, with a line feed after each line.
+spec fn text_up_to(history: History, start: Position, line: Int) -> [u8] {
+  require is_between_characters(history, start) and line <= history.current_line
+  decreases line - start.line
+
+  if line <= start.line { return [] }
+  text_up_to(history, start, line - 1)
+    + utf8_of(history.cells(line - 1)[first_column(start, line - 1)..])
+    + ['\n']
+}
+
+spec fn first_column(start: Position, line: Int) -> Int {
+  if line == start.line { start.column } else { 0 }
+}
+
+// The characters in a span and the line endings between them, and nothing else.
+pub spec fn spanned_text(history: History, span: Span) -> [u8] {
+  require is_kept(history, span)
+
+  last = history.cells(span.end.line)[first_column(span.start, span.end.line)..span.end.column]
+  text_up_to(history, span.start, span.end.line) + utf8_of(last)
 }
 
 // Returns a span's text, with a line feed for each line that ends in it.
 pub fn text_of(history: History, span: Span) -> Text {
   proved require is_kept(history, span)
+  claim result.bytes == spanned_text(history, span)
+  claim result.bytes.count_of('\n') == span.end.line - span.start.line
 
   var text = "", column = span.start.column
   for line in span.start.line..span.end.line {
+    invariant column == first_column(span.start, line)
+    invariant text.bytes == text_up_to(history, span.start, line)
+    invariant text.bytes.count_of('\n') == line - span.start.line
+
     add_cells(edit text, history.cells(line)[column..])
     text.push('\n')
     column = 0
@@ -60,17 +99,28 @@ pub fn text_of(history: History, span: Span) -> Text {
 }
 
 fn add_cells(edit text: Text, cells: [Cell]) {
-  for cell in cells {
+  proved require every cell in cells { cell.code != '\n' }
+  claim text.bytes == (old text).bytes + utf8_of(cells)
+  claim text.bytes.count_of('\n') == (old text).bytes.count_of('\n')
+
+  for done, cell in cells {
+    invariant text.bytes == (old text).bytes + utf8_of(cells[..done])
+    invariant text.bytes.count_of('\n') == (old text).bytes.count_of('\n')
+
     if cell.width != 0 { text.push_char(cell.code) }
   }
 }
 
 // Returns which of a row's cells are in the span, as the first and the one after the last.
 pub fn Span.cells_in_row(self, row_start: Position, row_size: Size) -> (Int, Int) {
+  proved require row_start.column >= 0
+
   (cells_before(@start, row_start, row_size), cells_before(@end, row_start, row_size))
 }
 
 fn cells_before(position: Position, row_start: Position, row_size: Size) -> Int {
+  proved require row_start.column >= 0
+
   if position <= row_start { return 0 }
   if position.line > row_start.line { return row_size }
   min(position.column - row_start.column, row_size)

@@ -57,6 +57,15 @@ pub type Buffer {
   claim every method {
     @history.continues(old @history) and @history.dropped_only_what_it_had_to(old @history)
   }
+  // **Bookmarks.** One stays put until its line is dropped, and is gone from then on.
+  claim @bookmarks.are_within(@history.first_line, @history.current_line)
+  claim every method except [add_bookmark] {
+    every id: Int {
+      was = (old self).bookmark(id)
+      is_dropped = was is :at(position) and position.line < @history.first_line
+      if is_dropped { @bookmark(id) is :gone } else { @bookmark(id) == was }
+    }
+  }
   // **Rows.** They're never out of date.
   claim @layout.fits(@history)
   claim if @selected is some(span) {
@@ -279,12 +288,30 @@ export fn Buffer.selected_text(self) -> Text {
 // line has one bookmark at most, so if a shell redraws its prompt, this moves it and returns the
 // same id.
 export fn Buffer.add_bookmark(edit self, column: Int) -> Int fails Problem {
+  spec line = old @history.current_line
+
+  claim succeeds == (column >= 0)
+  claim if succeeds { @bookmark(result) == :at(Position { line, column }) }
+
+  // No other line's bookmark changes, and one that's gone never comes back.
+  claim every id: Int {
+    was = (old self).bookmark(id)
+    @bookmark(id) == was
+      or (succeeds
+        and id == result
+        and (was is :unknown or (was is :at(position) and position.line == line)))
+  }
+
   if column < 0 { fail :bad_position }
   @bookmarks.mark(Position { line: @history.current_line, column })
 }
 
 // Returns where a bookmark is, or that it's gone.
-export fn Buffer.bookmark(self, id: Int) -> Bookmark { @bookmarks.get(id) }
+export fn Buffer.bookmark(self, id: Int) -> Bookmark {
+  claim if result is :at(position) { @history.has_line(position.line) }
+
+  @bookmarks.get(id)
+}
 
 // Returns the id of the nearest bookmark that's kept in a line before this one.
 export fn Buffer.bookmark_before(self, line: Int) -> Int? { @bookmarks.before(line) }

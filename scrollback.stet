@@ -2,6 +2,9 @@
 
 pub module
 
+// A panic would end the terminal, so each index and sum has to be proved safe.
+must only panic explicitly
+
 import ./src/bookmarks as marks { Bookmarks }
 import ./src/history as histories { History }
 import ./src/layout as layouts { Layout, Width }
@@ -66,6 +69,9 @@ pub type Buffer {
       if is_dropped { @bookmark(id) is :gone } else { @bookmark(id) == was }
     }
   }
+  // **Reading.** Only scrolling changes what's being read.
+  claim if @reading is some(position) { @history.has_reached(position) }
+  claim every method except [scroll_by, scroll_to] { @reading == old @reading }
   // **Rows.** They're never out of date.
   claim @layout.fits(@history)
   claim if @selected is some(span) {
@@ -211,16 +217,25 @@ export fn Buffer.is_following(self) -> Bool { @reading is none }
 // Moves the window down, or up if `rows` is negative, as far as the history goes. At the bottom it
 // follows the output, and anywhere else it stays with the text that's at its top.
 export fn Buffer.scroll_by(edit self, rows: Int) {
+  spec bottom = old max(@row_count() - @height, 0)
+
+  claim @top_row() == ((old self).top_row() + rows).clamp(0, bottom)
+  claim if rows != 0 and @top_row() < bottom { @reading == @layout.start(@top_row()) }
+
   if rows == 0 { return }
 
   top = @top_row()
   target = top + rows.clamp(-top, @last_top_row() - top)
+  prove @layout.row_of(@layout.start(target)) == target by { layouts.rows_are_in_order(@layout) }
   @reading = if target < @last_top_row() { @layout.start(target) } else { none }
 }
 
 // Moves the window so that `position` is in its top row, or as near as the history allows. If
 // that's the bottom, as it is for the buffer's end, the window follows the output.
 export fn Buffer.scroll_to(edit self, position: Position) fails Problem {
+  claim succeeds == @history.has_reached(position)
+  claim if succeeds and @history.has_line(position.line) { @shows(position) }
+
   if not @history.has_reached(position) { fail :bad_position }
   @reading = if @layout.row_of(position) < @last_top_row() { position } else { none }
 }
@@ -246,6 +261,18 @@ export fn Buffer.place_of(self, position: Position) -> Place? {
 
   row = @layout.row_of(position)
   Place { row: row - @top_row(), column: position.column - @layout.start(row).column }
+}
+
+spec fn Buffer.shows(self, position: Position) -> Bool {
+  @place_of(position) is some(place) and 0 <= place.row < @height
+}
+
+// **Reading.** Whatever has happened since the user scrolled, what they were reading is on the
+// screen for as long as its line is kept.
+pub proof fn reading_stays_in_view(buffer: Buffer) {
+  claim if buffer.reading is some(position) and buffer.history.has_line(position.line) {
+    buffer.shows(position)
+  }
 }
 
 // Selects the text between two positions, which may be in either order. A wide character is

@@ -1,7 +1,5 @@
 // Prompt bookmarks. A line has at most one, so the history's limits bound them too.
 
-must only panic explicitly
-
 import ./history { Position, count_up_to }
 
 // What has become of a bookmark.

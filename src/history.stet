@@ -1,8 +1,6 @@
 // The lines that are kept. Nothing here knows the window's width, so a resize can't change the text
 // or drop any of it.
 
-must only panic explicitly
-
 import ./line { Cell, Character, Line, is_whole, total_width }
 import ./problem { Problem }
 

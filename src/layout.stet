@@ -1,7 +1,5 @@
 // Where each row of the history starts, in a window of one width.
 
-must only panic explicitly
-
 import ./history { History, Position, count_up_to, is_in_order }
 import ./line { Cell, is_boundary, is_whole, start_of_character }
 

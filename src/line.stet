@@ -1,7 +1,5 @@
 // One line of text, as a row of cells with no limit on its width.
 
-must only panic explicitly
-
 // A character as the terminal gives it. `code` is its Unicode code point, and `width` is 1 or 2.
 // The library keeps `style` and gives it back, and the terminal decides what its bits mean.
 pub data Character { style: u64, code: u32, width: u8 }

@@ -12,6 +12,13 @@ pub type Matching = exact | ignore_case
 
 // `fallbacks[i]` is the size of the longest start of `chars` that also ends `chars[1..=i]`.
 type Pattern { matching: Matching, chars: List<Char>, fallbacks: List<Size> }
+  claim @fallbacks.size == @chars.size > 0 and always_fall_back(@fallbacks)
+
+spec fn always_fall_back(fallbacks: [Size]) -> Bool {
+  every i, size in fallbacks { size <= i }
+}
+
+spec fn character_count(cells: [Cell]) -> Int { cells.count(cell => cell.width != 0) }
 
 // Returns the hits in the lines from `first_line` to `last_line`.
 pub fn find_all(
@@ -37,9 +44,13 @@ fn key_of(char: Char, matching: Matching) -> Char {
 }
 
 fn Pattern.new(query: Str, matching: Matching) -> Pattern {
+  proved require not query.is_empty()
+
   chars = query.char_list().map(char => key_of(char, matching))
   var fallbacks: List<Size> = [0]
   for i in 1..chars.size {
+    invariant fallbacks.size == i and always_fall_back(fallbacks)
+
     fallbacks.push(advance(chars, fallbacks, fallbacks[i - 1], chars[i]))
   }
 
@@ -48,6 +59,9 @@ fn Pattern.new(query: Str, matching: Matching) -> Pattern {
 
 // Returns how many of `chars` match after one more character, given how many did before it.
 inline fn advance(chars: [Char], fallbacks: [Size], matched: Size, next: Char) -> Size {
+  proved require matched < chars.size and matched <= fallbacks.size and always_fall_back(fallbacks)
+  claim result <= matched + 1
+
   var count = matched
   while count > 0 and chars[count] != next { count = fallbacks[count - 1] }
   if chars[count] == next { count + 1 } else { 0 }
@@ -58,6 +72,8 @@ fn Pattern.find_in(self, line: Int, cells: [Cell], edit hits: List<Span>) {
 
   var matched: Size = 0
   for column, cell in cells {
+    invariant matched < @chars.size and matched <= character_count(cells[..column])
+
     if cell.width == 0 { continue }
     matched = advance(@chars, @fallbacks, matched, key_of(cell.code, @matching))
     if matched < @chars.size { continue }
@@ -71,8 +87,15 @@ fn Pattern.find_in(self, line: Int, cells: [Cell], edit hits: List<Span>) {
 // Returns the column that's `count` characters before `column`.
 fn step_back(cells: [Cell], column: Size, count: Int) -> Size {
   proved require is_whole(cells)
+    and column <= cells.size
+    and count <= character_count(cells[..column])
 
   var at = column
-  for _ in 0..count { at = start_of_character(cells, at - 1) }
+  for done in 0..count {
+    invariant at <= column and count - done <= character_count(cells[..at])
+
+    at = start_of_character(cells, at - 1)
+  }
+
   at
 }

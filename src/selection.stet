@@ -1,7 +1,5 @@
 // Stretches of the history's text, and what they copy. Nothing here knows where rows wrap.
 
-must only panic explicitly
-
 import ./history { History, Position }
 import ./line { Cell, is_boundary, is_whole, start_of_character }
 

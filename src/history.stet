@@ -26,6 +26,7 @@ pub fn count_up_to(positions: Deque<Position>, limit: Position) -> Int {
   if high > 0 and positions[high - 1] <= limit { return high }  // New output is near the end.
 
   while low < high {
+    // The answer is always from `low` to `high`.
     invariant low == 0 or positions[low - 1] <= limit
     invariant high == positions.size or limit < positions[high]
 

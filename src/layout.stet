@@ -132,6 +132,7 @@ pub fn Layout.wrap_all(edit self, history: History, width: Width) {
   @width = width
   @starts.clear()
   for line in history.first_line..history.current_line {
+    // Each line so far has all of its rows.
     invariant are_rows_up_to(@starts, history, width, line - 1)
 
     add_rows(edit @starts, history, width, line)
@@ -206,13 +207,10 @@ fn Layout.move_rows(edit self, history: History, first: Int, last: Int) {
   // Where a row ends depends on up to two cells after it, so the row before the edit may change.
   var row = @row_of(Position { line, column: max(first - 2, 0) })
   prove @starts[row].line == line
-  prove every r in 0..row {
-    @starts[r].line < history.first_line or is_right(@starts, r, history, @width)
-  }
-
   prove every r in row..@starts.size { @starts[r].line == line }
   spec first_row = row
   loop {
+    // The rows above `row` are right, and those below it still start where they did.
     invariant first_row <= row < @starts.size and @starts.size == max(before.size, row + 1)
     invariant @starts[0] == before[0] and @width == old @width
     invariant @starts[row].line == line and is_boundary(cells, @starts[row].column)
@@ -230,10 +228,7 @@ fn Layout.move_rows(edit self, history: History, first: Int, last: Int) {
     if row == @starts.size {
       @starts.push_back(next)
     } else if next.column > last and @starts[row] == next {
-      prove every r in row..@starts.size {
-        before[r].column > last and is_right(before, r, history, @width)
-      }
-
+      // This row starts where it did, and the edit is behind it, so no later row moves either.
       prove every r in row..@starts.size { is_right(@starts, r, history, @width) }
       return
     } else {

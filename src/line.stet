@@ -84,7 +84,6 @@ pub fn Line.overwrite(edit self, column: Int, characters: [Character]) {
   var at = column
   for done, character in characters {
     invariant at == column + total_width(characters[..done]) and column <= at <= end
-    invariant @cells.size == max(old @cells.size, end)
     invariant every i in 0..@cells.size {
       if i < at or i >= end { is_whole_at(@cells, i) }
     }

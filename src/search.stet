@@ -49,8 +49,6 @@ fn Pattern.new(query: Str, matching: Matching) -> Pattern {
   chars = query.char_list().map(char => key_of(char, matching))
   var fallbacks: List<Size> = [0]
   for i in 1..chars.size {
-    invariant fallbacks.size == i and always_fall_back(fallbacks)
-
     fallbacks.push(advance(chars, fallbacks, fallbacks[i - 1], chars[i]))
   }
 

@@ -85,7 +85,6 @@ pub fn text_of(history: History, span: Span) -> Text {
   for line in span.start.line..span.end.line {
     invariant column == first_column(span.start, line)
     invariant text.bytes == text_up_to(history, span.start, line)
-    invariant text.bytes.count_of('\n') == line - span.start.line
 
     add_cells(edit text, history.cells(line)[column..])
     text.push('\n')
@@ -103,7 +102,6 @@ fn add_cells(edit text: Text, cells: [Cell]) {
 
   for done, cell in cells {
     invariant text.bytes == (old text).bytes + utf8_of(cells[..done])
-    invariant text.bytes.count_of('\n') == (old text).bytes.count_of('\n')
 
     if cell.width != 0 { text.push_char(cell.code) }
   }

@@ -74,8 +74,14 @@ pub type Buffer {
   claim every method except [scroll_by, scroll_to] { @reading == old @reading }
   // **Rows.** They're never out of date.
   claim @layout.fits(@history)
+  // **Selection.** Only selecting changes what was selected.
   claim if @selected is some(span) {
     @history.has_reached(span.start) and @history.has_reached(span.end)
+  }
+  claim every method except [select, clear_selection] { @selected == old @selected }
+  // **Refusals.** A call that's refused changes nothing.
+  claim every method {
+    if fails { identical(self, old self) }
   }
 
 // Makes a buffer that has one empty line, for a window of `width` columns and `height` rows.
@@ -92,6 +98,8 @@ export fn Buffer.new(limits: Limits, width: Int, height: Int) -> Buffer fails Pr
 
 // Adds characters to the end of the current line.
 export fn Buffer.append(edit self, characters: [Character]) fails Problem {
+  claim succeeds == (old @history).accepts((old self).end().column, characters)
+
   _ = @overwrite(@end().column, characters)
 }
 
@@ -99,6 +107,8 @@ export fn Buffer.append(edit self, characters: [Character]) fails Problem {
 // column counts cells from the start of the line, however it's wrapped. A gap before it is filled
 // with spaces of style 0. If half of a wide character is replaced, its other half becomes a space.
 export fn Buffer.overwrite(edit self, column: Int, characters: [Character]) -> Int fails Problem {
+  claim succeeds == (old @history).accepts(column, characters)
+
   end = @history.overwrite(column, characters)
   @layout.rewrap_edit(@history, column, end)
   @bookmarks.forget_lines_before(@history.first_line)
@@ -107,6 +117,8 @@ export fn Buffer.overwrite(edit self, column: Int, characters: [Character]) -> I
 
 // Removes every character of the current line that has a cell at or after `column`.
 export fn Buffer.erase_from(edit self, column: Int) fails Problem {
+  claim succeeds == (column >= 0)
+
   @history.erase_from(column)
   end = @history.end().column
   @layout.rewrap_edit(@history, end, end)

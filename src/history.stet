@@ -118,15 +118,18 @@ pub fn History.has_reached(self, position: Position) -> Bool {
   0 <= position.line <= @current_line and position.column >= 0
 }
 
+// Says that a write is good. However full the history is, older lines will make room for it.
+pub spec fn History.accepts(self, column: Int, characters: [Character]) -> Bool {
+  characters.all(character => character.is_valid())
+    and 0 <= column <= @limits.max_cells - total_width(characters)
+}
+
 // Writes over the current line from `column` on, and returns the column after what it wrote.
 pub fn History.overwrite(edit self, column: Int, characters: [Character]) -> Int fails Problem {
   proved require @is_within_limits()
-  claim succeeds
-    == (characters.all(character => character.is_valid())
-      and 0 <= column <= @limits.max_cells - total_width(characters))
+  claim succeeds == @accepts(column, characters)
   claim if fails { identical(self, old self) }
   claim @is_within_limits() and @continues(old self) and @current_line == old @current_line
-
   claim @dropped_only_what_it_had_to(old self)
   claim if succeeds {
     0 <= column <= result and @is_edit_of(old self, column, result)

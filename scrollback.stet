@@ -247,6 +247,7 @@ export fn Buffer.scroll_by(edit self, rows: Int) {
 export fn Buffer.scroll_to(edit self, position: Position) fails Problem {
   claim succeeds == @history.has_reached(position)
   claim if succeeds and @history.has_line(position.line) { @shows(position) }
+  claim if succeeds and @top_row() < @row_count() - @height { @reading == position }
 
   if not @history.has_reached(position) { fail :bad_position }
   @reading = if @layout.row_of(position) < @last_top_row() { position } else { none }

@@ -26,3 +26,4 @@
 - Copied text keeps a line's trailing spaces, if the terminal wrote them.
 - A line has one bookmark at most. Marking it again moves that bookmark, and erasing doesn't.
 - A search compares code points, so `é` doesn't match `e` or, ignoring case, `ß` match `ss`.
+- A tab is the only control character that can be written. It takes the width that it's given.

@@ -8,7 +8,7 @@ must only panic explicitly
 import ./src/bookmarks as marks { Bookmarks }
 import ./src/history as histories { History }
 import ./src/layout as layouts { Layout, Width }
-import ./src/line as lines { is_whole }
+import ./src/line as lines { cells_of, is_erased, is_overwritten, is_whole }
 import ./src/problem
 import ./src/search
 import ./src/selection as spans { is_kept, kept_part, spanned_text, text_of }
@@ -60,6 +60,10 @@ pub type Buffer {
   claim every method {
     @history.continues(old @history) and @history.dropped_only_what_it_had_to(old @history)
   }
+  // **Text.** Only writing changes it.
+  claim every method except [append, overwrite, erase_from, end_line] {
+    identical(@history, old @history)
+  }
   // **Bookmarks.** One stays put until its line is dropped, and is gone from then on.
   claim @bookmarks.are_within(@history.first_line, @history.current_line)
   claim every method except [add_bookmark] {
@@ -84,11 +88,20 @@ pub type Buffer {
     if fails { identical(self, old self) }
   }
 
+spec fn Buffer.current_cells(self) -> [Cell] { @history.cells(@history.current_line) }
+
 // Makes a buffer that has one empty line, for a window of `width` columns and `height` rows.
 export fn Buffer.new(limits: Limits, width: Int, height: Int) -> Buffer fails Problem {
   claim succeeds == (limits.max_lines >= 1 and limits.max_cells >= 1 and width >= 2 and height >= 1)
   claim if succeeds {
     result.history.limits == limits and result.layout.width == width and result.height == height
+  }
+
+  claim if succeeds {
+    result.end() == Position { line: 0, column: 0 }
+      and result.selection() is none
+      and result.is_following()
+      and every id: Int { result.bookmark(id) is :unknown }
   }
 
   history = History.new(limits)
@@ -100,6 +113,12 @@ export fn Buffer.new(limits: Limits, width: Int, height: Int) -> Buffer fails Pr
 export fn Buffer.append(edit self, characters: [Character]) fails Problem {
   claim succeeds == (old @history).accepts((old self).end().column, characters)
 
+  // **As written.** The line gains these characters in their styles, and doesn't end.
+  claim @end().line == (old self).end().line
+  claim if succeeds {
+    @current_cells() == (old self).current_cells() + cells_of(characters)
+  }
+
   _ = @overwrite(@end().column, characters)
 }
 
@@ -108,6 +127,13 @@ export fn Buffer.append(edit self, characters: [Character]) fails Problem {
 // with spaces of style 0. If half of a wide character is replaced, its other half becomes a space.
 export fn Buffer.overwrite(edit self, column: Int, characters: [Character]) -> Int fails Problem {
   claim succeeds == (old @history).accepts(column, characters)
+
+  // **As written.** The line holds these characters in their styles, and doesn't end.
+  claim @end().line == (old self).end().line
+  claim if succeeds {
+    is_overwritten(@current_cells(), (old self).current_cells(), column, cells_of(characters))
+      and result == column + cells_of(characters).size
+  }
 
   end = @history.overwrite(column, characters)
   @layout.rewrap_edit(@history, column, end)
@@ -118,6 +144,10 @@ export fn Buffer.overwrite(edit self, column: Int, characters: [Character]) -> I
 // Removes every character of the current line that has a cell at or after `column`.
 export fn Buffer.erase_from(edit self, column: Int) fails Problem {
   claim succeeds == (column >= 0)
+  claim @end().line == (old self).end().line
+  claim if succeeds {
+    is_erased(@current_cells(), (old self).current_cells(), column)
+  }
 
   @history.erase_from(column)
   end = @history.end().column
@@ -126,6 +156,11 @@ export fn Buffer.erase_from(edit self, column: Int) fails Problem {
 
 // Ends the current line, which can't be changed after this, and starts an empty one.
 export fn Buffer.end_line(edit self) {
+  spec line = old @history.current_line
+
+  claim @end() == Position { line: line + 1, column: 0 }
+  claim if @line_cells(line) is some(cells) { cells == (old self).current_cells() }
+
   @history.end_line()
   @layout.add_line(@history)
   @bookmarks.forget_lines_before(@history.first_line)
@@ -158,6 +193,9 @@ export fn Buffer.end(self) -> Position { @history.end() }
 // Returns the cells of a whole line, or none if it isn't in the history. They belong to the buffer,
 // and last until it's next changed.
 export fn Buffer.line_cells(self, line: Int) -> [Cell]? {
+  claim (result is not none) == (@start().line <= line <= @end().line)
+  claim if result is some(cells) { cells == @history.cells(line) }
+
   if @history.first_line <= line <= @history.current_line { @history.cells(line) } else { none }
 }
 

@@ -61,6 +61,13 @@ test "a progress bar is redrawn in place, across rows" {
   expect buffer.screen() == ["copying", "[####]"]
 }
 
+test "a long line doesn't end by itself" {
+  var buffer = Buffer.new(Limits { max_lines: 9, max_cells: 100_000 }, 80, 24)
+  for _ in 0..70_000 { buffer.print("x") }
+  buffer.select(buffer.start(), buffer.end())
+  expect buffer.end() == at(0, 70_000) and buffer.selected_text() == "x".repeat(70_000)
+}
+
 test "a dropped line takes all of its rows with it" {
   buffer = buffer_of("abcdefg\nhijk\nl", 3, 9, max_lines: 2)
   expect buffer.screen() == ["hij", "k", "l"]

@@ -1,7 +1,7 @@
 // The lines that are kept. Nothing here knows the window's width, so a resize can't change the text
 // or drop any of it.
 
-import ./line { Cell, Character, Line, is_whole, total_width }
+import ./line { Cell, Character, Line, cells_of, is_erased, is_overwritten, is_whole, total_width }
 import ./problem { Problem }
 
 // A place in the text, just before a cell. Lines are numbered from 0 and never renumbered, and
@@ -94,6 +94,7 @@ pub spec fn History.is_edit_of(self, earlier: History, first: Int, last: Int) ->
 
 pub fn History.new(limits: Limits) -> History fails Problem {
   claim fails == (limits.max_lines < 1 or limits.max_cells < 1)
+  claim if succeeds { result.current_line == 0 and result.cells(0).is_empty() }
   claim if succeeds { result.limits == limits and result.is_within_limits() }
 
   if limits.max_lines < 1 or limits.max_cells < 1 { fail :bad_limit }
@@ -135,6 +136,11 @@ pub fn History.overwrite(edit self, column: Int, characters: [Character]) -> Int
     0 <= column <= result and @is_edit_of(old self, column, result)
   }
 
+  claim if succeeds {
+    result == column + cells_of(characters).size
+      and is_overwritten(@current.cells, old @current.cells, column, cells_of(characters))
+  }
+
   if column < 0 { fail :bad_position }
   if not characters.all(character => character.is_valid()) { fail :bad_character }
   width = total_width(characters)
@@ -150,6 +156,9 @@ pub fn History.erase_from(edit self, column: Int) fails Problem {
   claim @continues(old self) and @cell_count() <= (old self).cell_count()
   claim @first_line == old @first_line and @current_line == old @current_line
   claim @is_edit_of(old self, @end().column, @end().column)
+  claim if column >= 0 {
+    succeeds and is_erased(@current.cells, old @current.cells, column)
+  }
 
   if column < 0 { fail :bad_position }
   @current.erase_from(min(column, @current.cells.size))

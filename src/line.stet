@@ -14,9 +14,19 @@ pub fn Character.is_valid(self) -> Bool {
   1 <= @width <= 2 and @code is 9 | 0x20..=0x7e | 0xa0..=0xd7ff | 0xe000..=0x10ffff
 }
 
+// The cells that valid characters take, in order.
+pub spec fn cells_of(characters: [Character]) -> [Cell] {
+  characters.flat_map(character => {
+    code = Char.of(character.code) else '?'
+    left = Cell { style: character.style, code, width: character.width }
+    if left.width == 2 { [left, Cell { ..left, width: 0 }] } else { [left] }
+  })
+}
+
 // Returns how many cells the characters take.
 pub fn total_width(characters: [Character]) -> Int {
   claim result >= 0
+  claim if characters.all(character => character.is_valid()) { result == cells_of(characters).size }
 
   characters.sum(character => Int(character.width))
 }
@@ -59,6 +69,31 @@ pub fn start_of_character(cells: [Cell], column: Size) -> Size {
   if column < cells.size and cells[column].width == 0 { column - 1 } else { column }
 }
 
+// Says that `after` is `before` with `written` in it from `column` on, and nothing else changed
+// but a gap that's filled and the half that's left of a wide character.
+pub spec fn is_overwritten(after: [Cell], before: [Cell], column: Int, written: [Cell]) -> Bool {
+  if written.is_empty() { return after == before }
+
+  end = column + written.size
+  after.size == max(before.size, end) and every i in 0..after.size {
+    after[i] == if column <= i < end { written[i - column] } else { beside(before, column, end, i) }
+  }
+}
+
+// The cell that a write from `column` up to `end` leaves at `i`, which is outside it.
+spec fn beside(before: [Cell], column: Int, end: Int, i: Int) -> Cell {
+  cell = before.get(i) else return Cell { style: 0, code: ' ', width: 1 }
+  is_left_over = (i == column - 1 and cell.width == 2) or (i == end and cell.width == 0)
+  if is_left_over { Cell { style: cell.style, code: ' ', width: 1 } } else { cell }
+}
+
+// Says that `after` is just the characters of `before` that are wholly to the left of `column`.
+pub spec fn is_erased(after: [Cell], before: [Cell], column: Int) -> Bool {
+  is_inside_character = 0 <= column < before.size and before[column].width == 0
+  after.is_prefix_of(before)
+    and after.size == if is_inside_character { column - 1 } else { min(column, before.size) }
+}
+
 fn space(style: u64) -> Cell { Cell { style, code: ' ', width: 1 } }
 
 // Replaces the cells from `column` on with the characters. A gap before `column` is filled with
@@ -68,6 +103,7 @@ pub fn Line.overwrite(edit self, column: Int, characters: [Character]) {
   proved require characters.all(character => character.is_valid())
   spec stop = column + total_width(characters)
 
+  claim is_overwritten(@cells, old @cells, column, cells_of(characters))
   claim @cells.size
     == if characters.is_empty() { old @cells.size } else { max(old @cells.size, stop) }
   claim every i in 0..old @cells.size {
@@ -88,6 +124,11 @@ pub fn Line.overwrite(edit self, column: Int, characters: [Character]) {
       if i < at or i >= end { is_whole_at(@cells, i) }
     }
 
+    invariant @cells[column..at] == cells_of(characters[..done])
+    invariant every i in 0..@cells.size {
+      if i < column or i >= end { @cells[i] == beside(old @cells, column, end, i) }
+    }
+
     invariant at == 0 or @cells[at - 1].width != 2
     invariant is_boundary(@cells, end)
 
@@ -100,6 +141,7 @@ pub fn Line.overwrite(edit self, column: Int, characters: [Character]) {
 
 // Removes every character that has a cell at or after `column`.
 pub fn Line.erase_from(edit self, column: Size) {
+  claim is_erased(@cells, old @cells, column)
   claim min(column - 1, old @cells.size) <= @cells.size <= min(column, old @cells.size)
   claim @cells == (old @cells)[..@cells.size]
 

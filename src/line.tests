@@ -47,6 +47,12 @@ test "a leftover half keeps its style, and a gap has style 0" {
   expect line.cells.map(cell => cell.style) == [7, 8, 0, 9]
 }
 
+test "all 64 bits of a style are kept, even in a leftover half" (style: u64) {
+  var line = line_of("日本", style)
+  line.overwrite(1, characters("語", ~style))
+  expect line.cells.map(cell => cell.style) == [style, ~style, ~style, style]
+}
+
 test "writing nothing changes nothing" { expect overwritten("日", each(0, 1, 5), "") == "日>" }
 
 test "erasing never leaves half of a wide character" {

@@ -8,6 +8,8 @@
   refused. The terminal should ask for two columns, and clip.
 - **Are combining marks wanted?** The spec's characters are one or two cells wide, so a character
   here is one code point, and a width of 0 is refused. The terminal has to compose what it can.
+- **Are U+2028 and U+2029 text?** They aren't controls, but Unicode makes them line breaks, and many
+  editors paste them as such. So they're refused, to keep rule 3. The terminal can write a space.
 
 ## Rules that must always hold
 1. Resizing never changes the text that my selection copies.

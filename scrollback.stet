@@ -11,7 +11,7 @@ import ./src/layout as layouts { Layout, Width }
 import ./src/line as lines { cells_of, is_erased, is_overwritten, is_whole }
 import ./src/problem
 import ./src/search
-import ./src/selection as spans { is_kept, kept_part, spanned_text, text_of }
+import ./src/selection as spans { break_count, is_kept, is_plain, kept_part, spanned_text, text_of }
 
 pub type Bookmark = marks.Bookmark
 pub type Cell = lines.Cell
@@ -355,9 +355,13 @@ export fn Buffer.selected_text(self) -> Text {
   claim if @selection() is some(span) {
     result.bytes == spanned_text(@history, span)
       and result.bytes.count_of('\n') == span.end.line - span.start.line
+      and break_count(result) == span.end.line - span.start.line
   } else {
     result.is_empty()
   }
+
+  // **Safe to paste.** It has no line break but line feed, and no other control but tab.
+  claim is_plain(result)
 
   text_of(@history, @selection() else return "")
 }

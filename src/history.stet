@@ -1,7 +1,9 @@
 // The lines that are kept. Nothing here knows the window's width, so a resize can't change the text
 // or drop any of it.
 
-import ./line { Cell, Character, Line, cells_of, is_erased, is_overwritten, is_whole, total_width }
+import ./line {
+  Cell, Character, Line, cells_of, is_erased, is_harmless, is_overwritten, is_whole, total_width,
+}
 import ./problem { Problem }
 
 // A place in the text, just before a cell. Lines are numbered from 0 and never renumbered, and
@@ -103,7 +105,7 @@ pub fn History.new(limits: Limits) -> History fails Problem {
 
 pub fn History.cells(self, line: Int) -> [Cell] {
   proved require @has_line(line)
-  claim is_whole(result) and every cell in result { cell.code != '\n' }
+  claim is_whole(result) and every cell in result { is_harmless(Int(cell.code)) }
 
   if line == @current_line { @current.cells } else { @ended[line - @first_line].cells }
 }

@@ -8,10 +8,25 @@ pub data Character { style: u64, code: u32, width: u8 }
 // left one has a `width` of 2, and the right one has a `width` of 0.
 pub data Cell { style: u64, code: Char, width: u8 }
 
-// A control character is refused, since it would reach the clipboard as a line break or an escape
-// code. A tab is harmless, and lets a terminal keep tabs in copied text.
+// Unicode's line breaks: line feed, vertical tab, form feed, carriage return, next line, and the
+// line and paragraph separators.
+pub spec fn is_line_break(code: Int) -> Bool {
+  0x0a <= code <= 0x0d or code is 0x85 | 0x2028 | 0x2029
+}
+
+// Says that pasting this code point can't break a line or send a control code other than tab.
+pub spec fn is_harmless(code: Int) -> Bool {
+  is_control = code < 0x20 or 0x7f <= code <= 0x9f
+  not is_line_break(code) and (code == 9 or not is_control)
+}
+
+// A control character or a line separator is refused, since it would reach the clipboard as a line
+// break or an escape code. A tab is harmless, and lets a terminal keep tabs in copied text.
 pub fn Character.is_valid(self) -> Bool {
-  1 <= @width <= 2 and @code is 9 | 0x20..=0x7e | 0xa0..=0xd7ff | 0xe000..=0x10ffff
+  claim result == (@width is 1 | 2 and Char.of(@code) is not none and is_harmless(@code))
+
+  1 <= @width <= 2
+    and @code is 9 | 0x20..=0x7e | 0xa0..=0x2027 | 0x202a..=0xd7ff | 0xe000..=0x10ffff
 }
 
 // The cells that valid characters take, in order.
@@ -52,7 +67,7 @@ pub spec fn is_whole(cells: [Cell]) -> Bool {
 
 pub type Line { pub readonly cells: List<Cell> = [] }
   claim is_whole(@cells)
-  claim every cell in @cells { cell.code != '\n' }
+  claim every cell in @cells { is_harmless(Int(cell.code)) }
 
 pub fn Line.new() -> Line {
   claim result.cells.is_empty()

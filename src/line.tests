@@ -63,12 +63,17 @@ test "erasing never leaves half of a wide character" {
 }
 
 test "only printable code points and tabs are valid" {
-  good: u32 = each(9, 0x20, 0x7e, 0xa0, 0xd7ff, 0xe000, 0x10ffff)
+  good: u32 = each(9, 0x20, 0x7e, 0xa0, 0x2027, 0x202a, 0xd7ff, 0xe000, 0x10ffff)
   expect Character { style: 0, code: good, width: each(1, 2) }.is_valid()
   expect not Character { style: 0, code: good, width: each(0, 3) }.is_valid()
 }
 
 test "controls, surrogates and numbers past Unicode are invalid" {
   code: u32 = each(0, 10, 13, 0x1b, 0x7f, 0x85, 0x9f, 0xd800, 0xdfff, 0x110000)
+  expect not Character { style: 0, code, width: 1 }.is_valid()
+}
+
+test "every kind of line break is invalid" {
+  code: u32 = each(0x0a, 0x0b, 0x0c, 0x0d, 0x85, 0x2028, 0x2029)
   expect not Character { style: 0, code, width: 1 }.is_valid()
 }

@@ -4,8 +4,8 @@ pub type Problem =
   | bad_limit
   // The window has fewer than 2 columns, or no rows.
   | bad_size
-  // A character's width isn't 1 or 2, or its code is a control other than tab, a surrogate, or
-  // above U+10FFFF.
+  // A character's width isn't 1 or 2, or its code is a control other than tab, U+2028 or U+2029
+  // (which break lines), a surrogate, or above U+10FFFF.
   | bad_character
   // A line or a column is negative, or the line hasn't been started yet.
   | bad_position

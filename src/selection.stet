@@ -1,7 +1,7 @@
 // Stretches of the history's text, and what they copy. Nothing here knows where rows wrap.
 
 import ./history { History, Position }
-import ./line { Cell, is_boundary, is_whole, start_of_character }
+import ./line { Cell, is_boundary, is_harmless, is_line_break, is_whole, start_of_character }
 
 // The text from `start` up to `end`, which isn't included.
 pub data Span { start: Position, end: Position }
@@ -75,16 +75,26 @@ pub spec fn spanned_text(history: History, span: Span) -> [u8] {
   text_up_to(history, span.start, span.end.line) + utf8_of(last)
 }
 
+// The number of line breaks of any kind.
+pub spec fn break_count(text: Str) -> Int { utf8_chars(text).count(code => is_line_break(code)) }
+
+// Says that the text has no line break but line feed, and no other control but tab.
+pub spec fn is_plain(text: Str) -> Bool {
+  every code in utf8_chars(text) { code == '\n' or is_harmless(code) }
+}
+
 // Returns a span's text, with a line feed for each line that ends in it.
 pub fn text_of(history: History, span: Span) -> Text {
   proved require is_kept(history, span)
   claim result.bytes == spanned_text(history, span)
   claim result.bytes.count_of('\n') == span.end.line - span.start.line
+  claim is_plain(result) and break_count(result) == span.end.line - span.start.line
 
   var text = "", column = span.start.column
   for line in span.start.line..span.end.line {
     invariant column == first_column(span.start, line)
     invariant text.bytes == text_up_to(history, span.start, line)
+    invariant is_plain(text) and break_count(text) == line - span.start.line
 
     add_cells(edit text, history.cells(line)[column..])
     text.push('\n')
@@ -96,12 +106,16 @@ pub fn text_of(history: History, span: Span) -> Text {
 }
 
 fn add_cells(edit text: Text, cells: [Cell]) {
-  proved require every cell in cells { cell.code != '\n' }
+  proved require every cell in cells { is_harmless(Int(cell.code)) }
   claim text.bytes == (old text).bytes + utf8_of(cells)
   claim text.bytes.count_of('\n') == (old text).bytes.count_of('\n')
+  claim if is_plain(old text) { is_plain(text) }
+  claim break_count(text) == break_count(old text)
 
   for done, cell in cells {
     invariant text.bytes == (old text).bytes + utf8_of(cells[..done])
+    invariant if is_plain(old text) { is_plain(text) }
+    invariant break_count(text) == break_count(old text)
 
     if cell.width != 0 { text.push_char(cell.code) }
   }

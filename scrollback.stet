@@ -11,7 +11,10 @@ import ./src/layout as layouts { Layout, Width }
 import ./src/line as lines { cells_of, is_erased, is_overwritten, is_whole }
 import ./src/problem
 import ./src/search
-import ./src/selection as spans { break_count, is_kept, is_plain, kept_part, spanned_text, text_of }
+import ./src/selection as spans {
+  break_count, covers, is_in_text, is_kept, is_plain, is_what_is_left, kept_part, spanned_text,
+  text_of,
+}
 
 pub type Bookmark = marks.Bookmark
 pub type Cell = lines.Cell
@@ -333,19 +336,41 @@ export fn Buffer.select(edit self, anchor: Position, pointer: Position) fails Pr
   spec span = Span { start: min(anchor, pointer), end: max(anchor, pointer) }
 
   claim if is_kept(@history, span) { succeeds and @selection() == span }
+  claim succeeds == (@history.has_reached(anchor) and @history.has_reached(pointer))
+  claim if succeeds { is_what_is_left(@history, @selection(), span) }
+
+  // It's cut to the text that's there now, so later output can't join it.
+  claim if succeeds { @selected == @selection() }
 
   if not (@history.has_reached(anchor) and @history.has_reached(pointer)) { fail :bad_position }
   @selected = kept_part(@history, Span { start: min(anchor, pointer), end: max(anchor, pointer) })
 }
 
-export fn Buffer.clear_selection(edit self) { @selected = none }
+export fn Buffer.clear_selection(edit self) {
+  claim @selection() is none
+
+  @selected = none
+}
 
 // Returns what's left of the selection, or none if nothing is.
 export fn Buffer.selection(self) -> Span? {
   // **No split.**
   claim if result is some(span) { is_kept(@history, span) }
 
+  // **What's left.** It's all that was selected and is still there, however much has been dropped,
+  // overwritten or erased.
+  claim is_what_is_left(@history, result, @selected)
+
   kept_part(@history, try @selected)
+}
+
+// **Selection.** Output never takes text out of the selection or adds text to it, in a line that
+// had ended and is still kept. Every call but `select` and `clear_selection` meets this `require`,
+// and so does any series of them.
+pub proof fn output_leaves_selection_alone(earlier: Buffer, later: Buffer, position: Position) {
+  require later.history.continues(earlier.history) and later.selected == earlier.selected
+  require is_in_text(later.history, position) and position.line < earlier.history.current_line
+  claim covers(later.selection(), position) == covers(earlier.selection(), position)
 }
 
 // Returns the selected text in UTF-8, with a line feed wherever a line ended. It's empty if nothing

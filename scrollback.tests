@@ -196,6 +196,18 @@ test "a selection loses the lines that are dropped, and then is gone" {
   expect buffer.selected_text() == "e"
 }
 
+test "selecting everything keeps what's left of it while output goes on" {
+  var buffer = buffer_of("a\n".repeat(99) + "b", 80, 24, max_lines: 100)
+  buffer.select(buffer.start(), buffer.end())
+  for dropped in 1..100 {
+    buffer.print("\nc")
+    expect buffer.selected_text() == "a\n".repeat(99 - dropped) + "b"
+  }
+
+  buffer.end_line()
+  expect buffer.selection() is none
+}
+
 test "a selection stays on its cells when they're overwritten or erased" {
   var buffer = buffer_of("abcdef", 9, 1)
   buffer.select(at(0, 1), at(0, 4))

@@ -17,12 +17,42 @@ pub spec fn is_kept(history: History, span: Span) -> Bool {
     and is_between_characters(history, span.end)
 }
 
+// Says that `position` is at a cell of a line that's kept, or at that line's ending.
+pub spec fn is_in_text(history: History, position: Position) -> Bool {
+  history.has_line(position.line) and 0 <= position.column <= history.cells(position.line).size
+}
+
+pub spec fn covers(span: Span?, position: Position) -> Bool {
+  span is some(whole) and whole.start <= position < whole.end
+}
+
+// Says that the text at `position` is a character with a cell in the span, or the ending of a line
+// that the span goes on past.
+pub spec fn touches(history: History, span: Span?, position: Position) -> Bool {
+  if not is_in_text(history, position) { return false }
+
+  cell = history.cells(position.line).get(position.column)
+    else return span is some(whole) and whole.start.line <= position.line < whole.end.line
+
+  covers(span, position)
+    or (cell.width == 2 and covers(span, Position { ..position, column: position.column + 1 }))
+    or (cell.width == 0 and covers(span, Position { ..position, column: position.column - 1 }))
+}
+
+// Says that `part` has all of the text that `span` touches and that's still kept, and no more.
+pub spec fn is_what_is_left(history: History, part: Span?, span: Span?) -> Bool {
+  (if part is some(kept) { is_kept(history, kept) }) and every position: Position {
+    if is_in_text(history, position) { covers(part, position) == touches(history, span, position) }
+  }
+}
+
 // Returns the part of the span that's in the history, widened to whole characters, or none if
 // that's empty.
 pub fn kept_part(history: History, span: Span) -> Span? {
   proved require history.has_reached(span.start) and history.has_reached(span.end)
   claim if result is some(part) { is_kept(history, part) }
   claim if is_kept(history, span) { result == span }
+  claim is_what_is_left(history, result, span)
 
   if span.start >= span.end or span.end <= history.start() { return none }
 

@@ -227,6 +227,16 @@ export fn Buffer.visible_row(self, index: Int) -> Row? {
         == @history.cells(row.start.line)[row.start.column..row.start.column + row.cells.size]
   }
 
+  // **Highlight.** It's on just the cells that `selected_text` copies.
+  claim if result is some(row) {
+    0 <= row.selected_from <= row.selected_to <= row.cells.size
+      and is_whole(row.cells[row.selected_from..row.selected_to])
+      and every i in 0..row.cells.size {
+        position = Position { ..row.start, column: row.start.column + i }
+        (row.selected_from <= i < row.selected_to) == covers(@selection(), position)
+      }
+  }
+
   top = @top_row()
   if not 0 <= index < min(@height, @layout.row_count() - top) { return none }
 

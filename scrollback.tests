@@ -162,6 +162,14 @@ test "each row says which of its cells are selected" {
   expect buffer.highlights().all(row => row.is_empty()) and buffer.selected_text() == ""
 }
 
+test "the highlight is the copied text, in a window of a real size" {
+  text = "0123456789 日本語 ".repeat(45)
+  var buffer = buffer_of(text, each(80, 133, 300), 24)
+  buffer.select(at(0, 54), at(0, 756))
+  expect buffer.selected_text() == "0123456789 日本語 ".repeat(39)
+  expect buffer.highlights().join("").replace(">", "") == buffer.selected_text()
+}
+
 test "selecting half of a wide character selects all of it" {
   var buffer = buffer_of("a日本b", 9, 1)
   buffer.select(at(0, 2), at(0, 4))

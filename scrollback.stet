@@ -207,6 +207,12 @@ export fn Buffer.row_count(self) -> Int { @layout.row_count() }
 
 // Returns how many of the history's rows are above the window.
 export fn Buffer.top_row(self) -> Int {
+  spec bottom = max(@row_count() - @height, 0)
+
+  claim 0 <= result <= bottom
+  claim if @is_following() { result == bottom }
+  claim if @reading is some(position) and position.line < @start().line { result == 0 }
+
   reading = @reading else return @last_top_row()
   min(@layout.row_of(reading), @last_top_row())
 }
@@ -225,6 +231,14 @@ export fn Buffer.visible_row(self, index: Int) -> Row? {
       and @history.has_line(row.start.line)
       and row.cells
         == @history.cells(row.start.line)[row.start.column..row.start.column + row.cells.size]
+  }
+
+  // **All of the text.** The rows run from the history's start to its end.
+  claim if result is some(row) {
+    end = Position { ..row.start, column: row.start.column + row.cells.size }
+    row.wraps == (end.column < @history.cells(end.line).size)
+      and (@top_row() + index == 0) == (row.start == @start())
+      and (@top_row() + index == @row_count() - 1) == (end == @end())
   }
 
   // **Highlight.** It's on just the cells that `selected_text` copies.
@@ -307,6 +321,15 @@ export fn Buffer.scroll_to(edit self, position: Position) fails Problem {
 // Returns the position that's nearest to a place, such as the mouse's. The place may be outside the
 // window, as it is when a drag leaves it.
 export fn Buffer.position_at(self, place: Place) -> Position {
+  claim is_in_text(@history, result)
+  claim if @visible_row(place.row) is some(row) {
+    result
+      == Position { ..row.start, column: row.start.column + place.column.clamp(0, row.cells.size) }
+  }
+
+  claim if @top_row() + place.row < 0 { result == @start() }
+  claim if @top_row() + place.row >= @row_count() { result == @end() }
+
   top = @top_row()
   if place.row < -top { return @start() }
   if place.row >= @layout.row_count() - top { return @end() }
@@ -321,10 +344,34 @@ export fn Buffer.position_at(self, place: Place) -> Position {
 // row may be above or below the window. A position at or past the end of a line is on that line's
 // last row, so its column may be beyond the window's edge.
 export fn Buffer.place_of(self, position: Position) -> Place? {
+  claim (result is not none) == (@history.has_line(position.line) and position.column >= 0)
+  claim if result is some(place) and 0 <= place.row < @height {
+    @visible_row(place.row) is some(row)
+      and row.holds(position)
+      and place.column == position.column - row.start.column
+  }
+
   if not @history.has_reached(position) or position.line < @history.first_line { return none }
 
   row = @layout.row_of(position)
   Place { row: row - @top_row(), column: position.column - @layout.start(row).column }
+}
+
+// Says that the position is at one of the row's cells, or is past the end of a line that ends
+// there.
+spec fn Row.holds(self, position: Position) -> Bool {
+  position.line == @start.line
+    and @start.column <= position.column
+    and (position.column < @start.column + @cells.size or not @wraps)
+}
+
+// **Cursor.** A position that's in a row of the window is placed in that row, and in no other.
+pub proof fn places_match_rows(buffer: Buffer, index: Int, position: Position) {
+  claim if buffer.visible_row(index) is some(row) and row.holds(position) {
+    buffer.place_of(position) is some(place) and place.row == index
+  }
+
+  layouts.rows_are_in_order(buffer.layout)
 }
 
 spec fn Buffer.shows(self, position: Position) -> Bool {

@@ -251,6 +251,13 @@ export fn Buffer.visible_row(self, index: Int) -> Row? {
       }
   }
 
+  // **Bookmarks.** A row has a bookmark exactly when one is at a position in it.
+  claim if result is some(row) {
+    every id: Int {
+      (row.bookmark == id) == (@bookmark(id) is :at(position) and row.holds(position))
+    }
+  }
+
   top = @top_row()
   if not 0 <= index < min(@height, @layout.row_count() - top) { return none }
 
@@ -284,6 +291,7 @@ pub proof fn rows_join_up(buffer: Buffer, index: Int) {
 fn Buffer.bookmark_in_row(self, row: Int) -> Int? {
   proved require 0 <= row < @row_count()
 
+  proof layouts.rows_are_in_order(@layout)
   (id, position) = try @bookmarks.in_line(@layout.start(row).line)
   if @layout.row_of(position) == row { id } else { none }
 }
@@ -478,10 +486,28 @@ export fn Buffer.bookmark(self, id: Int) -> Bookmark {
 }
 
 // Returns the id of the nearest bookmark that's kept in a line before this one.
-export fn Buffer.bookmark_before(self, line: Int) -> Int? { @bookmarks.before(line) }
+export fn Buffer.bookmark_before(self, line: Int) -> Int? {
+  claim if result is some(id) { @bookmark(id) is :at(found) and found.line < line }
+  claim every other: Int {
+    if @bookmark(other) is :at(position) and position.line < line {
+      result is some(id) and @bookmark(id) is :at(found) and position.line <= found.line
+    }
+  }
+
+  @bookmarks.before(line)
+}
 
 // Returns the id of the nearest bookmark that's kept in a line after this one.
-export fn Buffer.bookmark_after(self, line: Int) -> Int? { @bookmarks.after(line) }
+export fn Buffer.bookmark_after(self, line: Int) -> Int? {
+  claim if result is some(id) { @bookmark(id) is :at(found) and found.line > line }
+  claim every other: Int {
+    if @bookmark(other) is :at(position) and position.line > line {
+      result is some(id) and @bookmark(id) is :at(found) and found.line <= position.line
+    }
+  }
+
+  @bookmarks.after(line)
+}
 
 // Returns where a UTF-8 query is found in the lines from `first_line` to `last_line`, in order.
 // Pass 0 and the largest integer to search everything. A hit may span rows but not lines, and hits

@@ -19,6 +19,8 @@ pub type Bookmarks { first_id: Int = 0, positions: Deque<Position> = Deque() }
     every i in 0..j { @positions[i].line < @positions[j].line }
   }
 
+  claim every position in @positions.items() { position.column >= 0 }
+
   // This is why an id can't overflow.
   claim every i, position in @positions.items() { @first_id + i <= position.line }
 
@@ -43,6 +45,7 @@ pub fn Bookmarks.new() -> Bookmarks { Bookmarks {} }
 
 // Marks a position in the current line, and returns the id of that line's bookmark.
 pub fn Bookmarks.mark(edit self, position: Position) -> Int {
+  proved require position.column >= 0
   proved require @first_id <= position.line
     and every earlier in @positions.items() { earlier.line <= position.line }
   claim @get(result) == :at(position)
@@ -94,6 +97,11 @@ pub fn Bookmarks.after(self, line: Int) -> Int? {
 
 // Returns the id and the position of the bookmark in this line.
 pub fn Bookmarks.in_line(self, line: Int) -> (Int, Position)? {
+  claim if result is some((id, position)) { @get(id) == :at(position) and position.line == line }
+  claim every id: Int {
+    if @get(id) is :at(position) and position.line == line { result == (id, position) }
+  }
+
   index = count_up_to(@positions, Position { line, column: -1 })
   position = try @positions.get(index)
   if position.line == line { (@first_id + index, position) } else { none }

@@ -10,7 +10,7 @@ import ./src/history as histories { History }
 import ./src/layout as layouts { Layout, Width }
 import ./src/line as lines { cells_of, is_erased, is_overwritten, is_whole }
 import ./src/problem
-import ./src/search
+import ./src/search { are_apart, is_match, keys_of_query }
 import ./src/selection as spans {
   break_count, covers, is_in_text, is_kept, is_plain, is_what_is_left, kept_part, spanned_text,
   text_of,
@@ -519,6 +519,16 @@ export fn Buffer.search(
   first_line: Int,
   last_line: Int,
 ) -> List<Span> fails Problem {
+  claim succeeds == (query.utf8() is not none)
+
+  // **True hits.** Each is the query's text, in whole characters from one of those lines.
+  claim if succeeds and query.utf8() is some(text) {
+    are_apart(result) and every hit in result {
+      is_match(@history, hit, keys_of_query(text, matching), matching)
+        and first_line <= hit.start.line <= last_line
+    }
+  }
+
   text = query.utf8() else fail :bad_query
   first = max(first_line, @history.first_line)
   last = min(last_line, @history.current_line)

@@ -6,11 +6,37 @@ part proofs/search
 import unicode
 
 import ./history { History, Position }
-import ./line { Cell, is_whole, start_of_character }
-import ./selection { Span }
+import ./line { Cell, is_boundary, is_whole, start_of_character }
+import ./selection { Span, is_kept }
 
 // Whether a search tells capital letters from small ones.
 pub type Matching = exact | ignore_case
+
+// What's compared in place of a character. Case is ignored by Unicode's simple case folding.
+spec fn compared(char: Char, matching: Matching) -> Char {
+  if matching is :exact { char } else { unicode.fold_char(char) }
+}
+
+pub spec fn keys_of_query(query: Str, matching: Matching) -> [Char] {
+  query.char_list().map(char => compared(char, matching))
+}
+
+spec fn keys_of_cells(cells: [Cell], matching: Matching) -> [Char] {
+  cells.filter(cell => cell.width != 0).map(cell => compared(cell.code, matching))
+}
+
+// Says that the span is whole characters from one line, and that they're the query's `keys`.
+pub spec fn is_match(history: History, span: Span, keys: [Char], matching: Matching) -> Bool {
+  is_kept(history, span)
+    and span.start.line == span.end.line
+    and keys_of_cells(history.cells(span.start.line)[span.start.column..span.end.column], matching)
+      == keys
+}
+
+// Says that the spans are in order, and that none overlaps the next.
+pub spec fn are_apart(hits: [Span]) -> Bool {
+  every i in 1..hits.size { hits[i - 1].end <= hits[i].start }
+}
 
 type Pattern { matching: Matching, chars: List<Char>, fallbacks: List<Size> }
   claim @fallbacks.size == @chars.size > 0 and always_fall_back(@fallbacks)
@@ -48,22 +74,39 @@ pub fn find_all(
   last_line: Int,
 ) -> List<Span> {
   proved require history.first_line <= first_line and last_line <= history.current_line
+  spec keys = keys_of_query(query, matching)
+
+  claim are_apart(result)
+  claim every hit in result {
+    is_match(history, hit, keys, matching) and first_line <= hit.start.line <= last_line
+  }
 
   var hits = List<Span>()
   if query.is_empty() { return hits }
 
   pattern = Pattern.new(query, matching)
-  for line in first_line..=last_line { pattern.find_in(line, history.cells(line), edit hits) }
+  for line in first_line..=last_line {
+    invariant are_apart(hits)
+    invariant every hit in hits {
+      is_match(history, hit, keys, matching) and first_line <= hit.start.line < line
+    }
+
+    pattern.find_in(history, line, edit hits)
+  }
+
   hits
 }
 
 fn key_of(char: Char, matching: Matching) -> Char {
+  claim result == compared(char, matching)
+
   if matching is :exact { return char }
   if u32(char) < 0x80 { char.lower_ascii() } else { unicode.fold_char(char) }
 }
 
 fn Pattern.new(query: Str, matching: Matching) -> Pattern {
   proved require not query.is_empty()
+  claim result.matching == matching and result.chars == keys_of_query(query, matching)
 
   chars = query.char_list().map(char => key_of(char, matching))
   var fallbacks: List<Size> = [0]
@@ -118,20 +161,47 @@ inline fn advance(chars: [Char], fallbacks: [Size], matched: Size, next: Char) -
   if chars[count] == next { count + 1 } else { 0 }
 }
 
-fn Pattern.find_in(self, line: Int, cells: [Cell], edit hits: List<Span>) {
-  proved require is_whole(cells)
+fn Pattern.find_in(self, history: History, line: Int, edit hits: List<Span>) {
+  proved require history.has_line(line) and are_apart(hits)
+  proved require every hit in hits { hit.end.line < line }
+  claim (old hits).is_prefix_of(hits) and are_apart(hits)
+  claim every i in old hits.size..hits.size {
+    is_match(history, hits[i], @chars, @matching) and hits[i].start.line == line
+  }
 
+  cells = history.cells(line)
   var matched: Size = 0
+  spec var from = 0  // The search starts again here, after the last hit's last character starts.
   for column, cell in cells {
     invariant matched < @chars.size and matched <= character_count(cells[..column])
+    invariant 0 <= from <= column
+    invariant is_longest_overlap(keys_of_cells(cells[from..column], @matching), @chars, matched)
+    invariant (old hits).is_prefix_of(hits) and are_apart(hits)
+    invariant every i in old hits.size..hits.size {
+      is_match(history, hits[i], @chars, @matching) and hits[i].start.line == line
+    }
 
+    invariant if hits.size > old hits.size {
+      hits[hits.size - 1].end.column == from
+        or (hits[hits.size - 1].end.column == from + 1
+          and from < cells.size
+          and cells[from].width == 0)
+    }
+
+    proof keys_of_one_more(cells, from, column, @matching)
     if cell.width == 0 { continue }
+
+    spec text = keys_of_cells(cells[from..column], @matching)
+    spec before = matched
     matched = advance(@chars, @fallbacks, matched, key_of(cell.code, @matching))
+    proof overlap_goes_on(text, @chars, before, compared(cell.code, @matching), matched)
     if matched < @chars.size { continue }
 
     start = Position { line, column: step_back(cells, column, matched - 1) }
+    proof overlap_is_match(cells, from, start.column, column, @chars, @matching)
     hits.push(Span { start, end: Position { line, column: column + cell.width } })
     matched = 0
+    spec from = column + 1
   }
 }
 
@@ -140,10 +210,15 @@ fn step_back(cells: [Cell], column: Size, count: Int) -> Size {
   proved require is_whole(cells)
     and column <= cells.size
     and count <= character_count(cells[..column])
+  proved require count >= 0 and is_boundary(cells, column)
+  claim result <= column
+    and is_boundary(cells, result)
+    and character_count(cells[result..column]) == count
 
   var at = column
   for done in 0..count {
     invariant at <= column and count - done <= character_count(cells[..at])
+    invariant is_boundary(cells, at) and character_count(cells[at..column]) == done
 
     at = start_of_character(cells, at - 1)
   }

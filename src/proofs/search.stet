@@ -30,3 +30,49 @@ proof fn overlap_goes_on(text: [Char], chars: [Char], count: Int, next: Char, ne
     prove overlaps(text, chars, size - 1) == overlaps(chars[..count], chars, size - 1)
   }
 }
+
+proof fn keys_join(cells: [Cell], start: Int, middle: Int, end: Int, matching: Matching) {
+  require 0 <= start <= middle <= end <= cells.size
+  claim keys_of_cells(cells[start..end], matching)
+    == keys_of_cells(cells[start..middle], matching) + keys_of_cells(cells[middle..end], matching)
+
+  prove cells[start..end] == cells[start..middle] + cells[middle..end]
+}
+
+proof fn keys_of_one_more(cells: [Cell], start: Int, end: Int, matching: Matching) {
+  require 0 <= start <= end < cells.size
+
+  spec keys = keys_of_cells(cells[start..end], matching)
+
+  claim keys_of_cells(cells[start..end + 1], matching)
+    == if cells[end].width == 0 { keys } else { keys + [compared(cells[end].code, matching)] }
+}
+
+// If the text up to the character at `last` ends with the whole query, stepping back finds a match.
+proof fn overlap_is_match(
+  cells: [Cell],
+  from: Int,
+  start: Int,
+  last: Int,
+  keys: [Char],
+  matching: Matching,
+) {
+  require is_whole(cells) and 0 <= from <= last < cells.size and cells[last].width != 0
+  require overlaps(keys_of_cells(cells[from..last + 1], matching), keys, keys.size)
+  require start <= last
+    and is_boundary(cells, start)
+    and character_count(cells[start..last]) == keys.size - 1
+  claim from <= start and keys_of_cells(cells[start..last + cells[last].width], matching) == keys
+
+  keys_of_one_more(cells, start, last, matching)
+  prove keys_of_cells(cells[start..last + 1], matching).size == keys.size
+  if start < from {
+    keys_join(cells, start, from, last + 1, matching)
+    prove keys_of_cells(cells[start..from], matching).size > 0
+  } else {
+    keys_join(cells, from, start, last + 1, matching)
+  }
+
+  prove keys_of_cells(cells[start..last + 1], matching) == keys
+  if cells[last].width == 2 { keys_of_one_more(cells, start, last + 1, matching) }
+}

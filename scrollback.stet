@@ -10,7 +10,7 @@ import ./src/history as histories { History }
 import ./src/layout as layouts { Layout, Width }
 import ./src/line as lines { cells_of, is_erased, is_overwritten, is_whole }
 import ./src/problem
-import ./src/search { are_apart, is_match, keys_of_query }
+import ./src/search { are_apart, is_found, is_match, keys_of_query }
 import ./src/selection as spans {
   break_count, covers, is_in_text, is_kept, is_plain, is_what_is_left, kept_part, spanned_text,
   text_of,
@@ -526,6 +526,16 @@ export fn Buffer.search(
     are_apart(result) and every hit in result {
       is_match(@history, hit, keys_of_query(text, matching), matching)
         and first_line <= hit.start.line <= last_line
+    }
+  }
+
+  // **None missed.** Any other match in those lines starts inside a hit.
+  claim if succeeds and query.utf8() is some(text) {
+    every span: Span {
+      if is_match(@history, span, keys_of_query(text, matching), matching)
+          and first_line <= span.start.line <= last_line {
+        is_found(result, span.start)
+      }
     }
   }
 

@@ -38,6 +38,11 @@ pub spec fn are_apart(hits: [Span]) -> Bool {
   every i in 1..hits.size { hits[i - 1].end <= hits[i].start }
 }
 
+// Says that the match that starts at `position` is a hit, or was passed over since it overlaps one.
+pub spec fn is_found(hits: [Span], position: Position) -> Bool {
+  any hit in hits { hit.start <= position < hit.end }
+}
+
 type Pattern { matching: Matching, chars: List<Char>, fallbacks: List<Size> }
   claim @fallbacks.size == @chars.size > 0 and always_fall_back(@fallbacks)
   claim are_fallbacks(@fallbacks, @chars)
@@ -81,6 +86,12 @@ pub fn find_all(
     is_match(history, hit, keys, matching) and first_line <= hit.start.line <= last_line
   }
 
+  claim every span: Span {
+    if is_match(history, span, keys, matching) and first_line <= span.start.line <= last_line {
+      is_found(result, span.start)
+    }
+  }
+
   var hits = List<Span>()
   if query.is_empty() { return hits }
 
@@ -89,6 +100,12 @@ pub fn find_all(
     invariant are_apart(hits)
     invariant every hit in hits {
       is_match(history, hit, keys, matching) and first_line <= hit.start.line < line
+    }
+
+    invariant every span: Span {
+      if is_match(history, span, keys, matching) and first_line <= span.start.line < line {
+        is_found(hits, span.start)
+      }
     }
 
     pattern.find_in(history, line, edit hits)
@@ -169,6 +186,12 @@ fn Pattern.find_in(self, history: History, line: Int, edit hits: List<Span>) {
     is_match(history, hits[i], @chars, @matching) and hits[i].start.line == line
   }
 
+  claim every span: Span {
+    if is_match(history, span, @chars, @matching) and span.start.line == line {
+      is_found(hits, span.start)
+    }
+  }
+
   cells = history.cells(line)
   var matched: Size = 0
   spec var from = 0  // The search starts again here, after the last hit's last character starts.
@@ -188,7 +211,25 @@ fn Pattern.find_in(self, history: History, line: Int, edit hits: List<Span>) {
           and cells[from].width == 0)
     }
 
+    // Any match that isn't found yet is still to come.
+    invariant every span: Span {
+      if is_match(history, span, @chars, @matching) and span.start.line == line {
+        is_found(hits, span.start) or (from <= span.start.column and column < span.end.column)
+      }
+    }
+
     proof keys_of_one_more(cells, from, column, @matching)
+    prove every span: Span {
+      if is_match(history, span, @chars, @matching)
+          and span.start.line == line
+          and from <= span.start.column
+          and span.end.column == column + 1 {
+        overlaps(keys_of_cells(cells[from..column + 1], @matching), @chars, @chars.size)
+      }
+    } by {
+      keys_join(cells, from, span.start.column, column + 1, @matching)
+    }
+
     if cell.width == 0 { continue }
 
     spec text = keys_of_cells(cells[from..column], @matching)
@@ -199,6 +240,16 @@ fn Pattern.find_in(self, history: History, line: Int, edit hits: List<Span>) {
 
     start = Position { line, column: step_back(cells, column, matched - 1) }
     proof overlap_is_match(cells, from, start.column, column, @chars, @matching)
+    prove every span: Span {
+      if is_match(history, span, @chars, @matching)
+          and span.start.line == line
+          and column < span.end.column {
+        start.column <= span.start.column
+      }
+    } by {
+      no_earlier_start(cells, span.start.column, span.end.column, start.column, column, @matching)
+    }
+
     hits.push(Span { start, end: Position { line, column: column + cell.width } })
     matched = 0
     spec from = column + 1

@@ -76,3 +76,27 @@ proof fn overlap_is_match(
   prove keys_of_cells(cells[start..last + 1], matching) == keys
   if cells[last].width == 2 { keys_of_one_more(cells, start, last + 1, matching) }
 }
+
+// A stretch that has the character at `last`, and starts before `start`, has more characters.
+proof fn no_earlier_start(
+  cells: [Cell],
+  low: Int,
+  high: Int,
+  start: Int,
+  last: Int,
+  matching: Matching,
+) {
+  require is_boundary(cells, low)
+    and 0 <= start <= last < high <= cells.size
+    and cells[last].width != 0
+  claim if low < start {
+    keys_of_cells(cells[low..high], matching).size > character_count(cells[start..last]) + 1
+  }
+
+  if low < start {
+    keys_join(cells, low, start, high, matching)
+    keys_join(cells, start, last, high, matching)
+    prove keys_of_cells(cells[low..start], matching).size > 0
+    prove keys_of_cells(cells[last..high], matching).size > 0
+  }
+}

@@ -1,6 +1,8 @@
 import ./helpers { characters, picture }
 
 fn line_of(text: Str, style: u64 = 0) -> Line {
+  require characters(text).all(character => character.is_valid())
+
   var line = Line.new()
   line.overwrite(0, characters(text, style))
   line

@@ -3,7 +3,7 @@
 import random
 import scrollback { Buffer, Cell, Character, Limits, Place, Position, Row }
 
-import ./model { Model, cells_in }
+import ./model { Model, Piece, cells_in }
 
 type Small = Int where 0 <= it <= 12
 
@@ -18,18 +18,25 @@ type Step =
   | select(Small, Small, Small, Small)
   | add_bookmark(Small)
 
-// Odd numbers give wide characters, and each number has its own code and style.
-fn characters_of(numbers: [Small]) -> List<Character> {
-  numbers.map(n => Character { style: u64(n + 1), code: u32(97 + n * 700), width: u8(1 + n % 2) })
+// Odd numbers give wide characters, and each number has its own code, and a style that uses the
+// high bits too.
+fn characters_of(numbers: [Small], scale: Int) -> List<Character> {
+  List.filled_by(numbers.size * scale, i => {
+    n = numbers[i % numbers.size]
+    Character {
+      style: u64(n + 1) * 0x1111_1111_1111_1111,
+      code: u32(97 + n * 700),
+      width: u8(1 + n % 2),
+    }
+  })
 }
 
 // Picks one of the last few lines, which may have been dropped.
-fn position_of(model: Model, back: Small, column: Small) -> Position {
-  Position { line: max(model.current() - back / 2, 0), column }
+fn position_of(model: Model, back: Small, column: Small, scale: Int) -> Position {
+  Position { line: max(model.current() - back * scale / 2, 0), column: column * scale }
 }
 
-fn write(edit buffer: Buffer, edit model: Model, column: Int, numbers: [Small]) {
-  characters = characters_of(numbers)
+fn write(edit buffer: Buffer, edit model: Model, column: Int, characters: [Character]) {
   if model.overwrite(column, characters) {
     expect buffer.overwrite(column, characters) == column + cells_in(characters)
   } else {
@@ -37,36 +44,50 @@ fn write(edit buffer: Buffer, edit model: Model, column: Int, numbers: [Small]) 
   }
 }
 
-fn take_step(edit buffer: Buffer, edit model: Model, step: Step) {
+fn append(edit buffer: Buffer, edit model: Model, characters: [Character]) {
+  if model.overwrite(cells_in(model.lines[model.current()]), characters) {
+    buffer.append(characters)
+  } else {
+    expect buffer.append(characters) fails :line_too_long
+  }
+}
+
+// `scale` multiplies each of the step's sizes and distances.
+fn take_step(edit buffer: Buffer, edit model: Model, step: Step, scale: Int) {
   match step {
-    :append(numbers) => write(edit buffer, edit model, buffer.end().column, numbers)
-    :overwrite(column, numbers) => write(edit buffer, edit model, column, numbers)
+    :append(numbers) => append(edit buffer, edit model, characters_of(numbers, scale))
+    :overwrite(column, numbers) => {
+      write(edit buffer, edit model, column * scale, characters_of(numbers, scale))
+    }
     :erase_from(column) => {
-      buffer.erase_from(column)
-      model.erase_from(column)
+      buffer.erase_from(column * scale)
+      model.erase_from(column * scale)
     }
     :end_line => {
       buffer.end_line()
       model.end_line()
     }
     :resize(width, height) => {
-      buffer.resize(2 + width / 2, 1 + height / 2)
-      (model.width, model.height) = (2 + width / 2, 1 + height / 2)
+      (model.width, model.height) = (2 + width * scale / 2, 1 + height * scale / 2)
+      buffer.resize(model.width, model.height)
     }
     :scroll_by(count) => {
-      buffer.scroll_by(count - 8)
-      model.scroll_by(count - 8)
+      buffer.scroll_by((count - 8) * scale)
+      model.scroll_by((count - 8) * scale)
     }
     :scroll_to(back, column) => {
-      buffer.scroll_to(position_of(model, back, column))
-      model.scroll_to(position_of(model, back, column))
+      buffer.scroll_to(position_of(model, back, column, scale))
+      model.scroll_to(position_of(model, back, column, scale))
     }
     :select(back, column, other_back, other_column) => {
-      (a, b) = (position_of(model, back, column), position_of(model, other_back, other_column))
+      a = position_of(model, back, column, scale)
+      b = position_of(model, other_back, other_column, scale)
       buffer.select(a, b)
       model.select(a, b)
     }
-    :add_bookmark(column) => expect buffer.add_bookmark(column) == model.add_bookmark(column)
+    :add_bookmark(column) => {
+      expect buffer.add_bookmark(column * scale) == model.add_bookmark(column * scale)
+    }
   }
 }
 
@@ -81,8 +102,8 @@ fn cells_of(characters: [Character]) -> List<Cell> {
   })
 }
 
-fn compare_marks(row: Row, number: Int, model: Model) {
-  pieces = model.selected_pieces()
+fn compare_marks(row: Row, number: Int, model: Model, selected: [Piece]) {
+  pieces = selected.filter(piece => piece.start.line == row.start.line)
   for index in 0..row.cells.size {
     cell = Position { ..row.start, column: row.start.column + index }
     is_selected = pieces.any(piece => piece.start <= cell < piece.end)
@@ -95,7 +116,7 @@ fn compare_marks(row: Row, number: Int, model: Model) {
 }
 
 fn compare_window(buffer: Buffer, model: Model) {
-  (rows, top) = (model.rows(), model.top())
+  (rows, top, selected) = (model.rows(), model.top(), model.selected_pieces())
   expect buffer.row_count() == rows.size and buffer.top_row() == top
   expect buffer.is_following() == (model.reading is none)
 
@@ -105,7 +126,7 @@ fn compare_window(buffer: Buffer, model: Model) {
     row = buffer.visible_row(index) else panic("a row is missing")
     expect row.start == plain.start and row.cells == cells_of(plain.characters)
     expect row.wraps == (rows.get(top + index + 1)?.start.line == row.start.line)
-    compare_marks(row, top + index, model)
+    compare_marks(row, top + index, model, selected)
     for column in 0..row.cells.size {
       place = Place { row: index, column }
       expect buffer.place_of(buffer.position_at(place)) == place
@@ -128,10 +149,11 @@ fn compare_history(buffer: Buffer, model: Model) {
   expect buffer.selected_text() == text
 }
 
-fn run_session(limits: Limits, steps: [Step]) {
-  var buffer = Buffer.new(limits, 4, 3), model = Model { limits, width: 4, height: 3 }
+fn run_session(limits: Limits, steps: [Step], scale: Int = 1) {
+  var model = Model { limits, width: 4 * scale, height: 3 * scale }
+  var buffer = Buffer.new(limits, model.width, model.height)
   for step in steps {
-    take_step(edit buffer, edit model, step)
+    take_step(edit buffer, edit model, step, scale)
     compare_history(buffer, model)
     compare_window(buffer, model)
 
@@ -168,4 +190,14 @@ test "a buffer agrees with the model through long sessions" {
   var rng = random.new(u64(seed))
   steps = List.filled_by(500, _ => random_step(edit rng))
   run_session(Limits { max_lines: 2 + seed % 7, max_cells: 15 + 4 * seed }, steps)
+}
+
+// The window starts 80 columns wide, lines have hundreds of cells, and a selection may start over a
+// hundred lines back.
+test "a buffer agrees with the model at the size of a real terminal" {
+  set_time_limit(120s)
+  seed = each(0..4)
+  var rng = random.new(u64(seed))
+  steps = List.filled_by(500, _ => random_step(edit rng))
+  run_session(Limits { max_lines: 25 + 10 * seed, max_cells: 6000 }, steps, scale: 20)
 }

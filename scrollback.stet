@@ -130,6 +130,7 @@ export fn Buffer.append(edit self, characters: [Character]) fails Problem {
 // with spaces of style 0. If half of a wide character is replaced, its other half becomes a space.
 export fn Buffer.overwrite(edit self, column: Int, characters: [Character]) -> Int fails Problem {
   claim succeeds == (old @history).accepts(column, characters)
+  claim terminates
 
   // **As written.** The line holds these characters in their styles, and doesn't end.
   claim @end().line == (old self).end().line
@@ -147,6 +148,7 @@ export fn Buffer.overwrite(edit self, column: Int, characters: [Character]) -> I
 // Removes every character of the current line that has a cell at or after `column`.
 export fn Buffer.erase_from(edit self, column: Int) fails Problem {
   claim succeeds == (column >= 0)
+  claim terminates
   claim @end().line == (old self).end().line
   claim if succeeds {
     is_erased(@current_cells(), (old self).current_cells(), column)
@@ -306,6 +308,11 @@ export fn Buffer.scroll_by(edit self, rows: Int) {
 
   claim @top_row() == ((old self).top_row() + rows).clamp(0, bottom)
   claim if rows != 0 and @top_row() < bottom { @reading == @layout.start(@top_row()) }
+  claim if rows == 0 {
+    identical(self, old self)
+  } else {
+    @is_following() == (@top_row() == bottom)
+  }
 
   if rows == 0 { return }
 
@@ -321,6 +328,13 @@ export fn Buffer.scroll_to(edit self, position: Position) fails Problem {
   claim succeeds == @history.has_reached(position)
   claim if succeeds and @history.has_line(position.line) { @shows(position) }
   claim if succeeds and @top_row() < @row_count() - @height { @reading == position }
+  claim if succeeds {
+    @is_following() == (@top_row() == max(@row_count() - @height, 0))
+  }
+
+  claim if succeeds and not @is_following() and @place_of(position) is some(place) {
+    place.row == 0
+  }
 
   if not @history.has_reached(position) { fail :bad_position }
   @reading = if @layout.row_of(position) < @last_top_row() { position } else { none }
@@ -520,6 +534,7 @@ export fn Buffer.search(
   last_line: Int,
 ) -> List<Span> fails Problem {
   claim succeeds == (query.utf8() is not none)
+  claim terminates
 
   // **True hits.** Each is the query's text, in whole characters from one of those lines.
   claim if succeeds and query.utf8() is some(text) {

@@ -149,7 +149,12 @@ pub fn History.overwrite(edit self, column: Int, characters: [Character]) -> Int
   if width > @limits.max_cells - column { fail :line_too_long }
 
   @current.overwrite(column, characters)
-  while @ended_cells > @limits.max_cells - @current.cells.size { @drop_oldest() }
+  while @ended_cells > @limits.max_cells - @current.cells.size {
+    decreases @ended.size
+
+    @drop_oldest()
+  }
+
   column + width
 }
 
@@ -184,6 +189,8 @@ pub fn History.end_line(edit self) {
 }
 
 fn History.drop_oldest(edit self) {
+  proved require @ended.size > 0  // So the panic below is never reached.
+
   oldest = @ended.pop_front() else panic("the current line alone is within the limits")
   @ended_cells -= oldest.cells.size
   @first_line += 1

@@ -221,6 +221,8 @@ fn Layout.move_rows(edit self, history: History, first: Int, last: Int) {
 
     invariant every r in row + 1..@starts.size { @starts[r] == before[r] }
 
+    decreases cells.size - @starts[row].column
+
     next = Position { line, column: row_end(cells, @starts[row].column, @width) }
     row += 1
     if next.column == cells.size { break }

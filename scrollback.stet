@@ -47,6 +47,10 @@ pub data Place { row: Int, column: Int }
 type Height = Int where it >= 1
 
 // The history of one terminal, and the window that shows it.
+//
+// The claims below that begin `every method` ARE proved, for each function that edits a buffer. The
+// C header lists that form of claim as "not proved" whatever its verdict. A release fails unless
+// they're proved, and `stet prove --list-claims` shows each one's verdict.
 pub type Buffer {
   history: History,
   layout: Layout,
@@ -58,17 +62,21 @@ pub type Buffer {
   selected: Span? = none,
   bookmarks: Bookmarks = Bookmarks.new(),
 }
-  // **Bounded.** Whole lines are dropped, oldest first, and only to stay within the limits.
+  // **Bounded.** The history is within its limits.
   claim @history.is_within_limits()
+  // Proved of each function that edits a buffer: whole lines are dropped, oldest first and only to
+  // stay within the limits, and no line that has ended ever changes.
   claim every method {
     @history.continues(old @history) and @history.dropped_only_what_it_had_to(old @history)
   }
-  // **Text.** Only writing changes it.
+  // **Text.** Proved of each function that edits a buffer: only writing changes the text.
   claim every method except [append, overwrite, erase_from, end_line] {
     identical(@history, old @history)
   }
-  // **Bookmarks.** One stays put until its line is dropped, and is gone from then on.
+  // **Bookmarks.** Those that aren't gone are in lines that are kept.
   claim @bookmarks.are_within(@history.first_line, @history.current_line)
+  // Proved of each function that edits a buffer: one stays put until its line is dropped, and is
+  // gone from then on.
   claim every method except [add_bookmark] {
     every id: Int {
       was = (old self).bookmark(id)
@@ -76,17 +84,20 @@ pub type Buffer {
       if is_dropped { @bookmark(id) is :gone } else { @bookmark(id) == was }
     }
   }
-  // **Reading.** Only scrolling changes what's being read.
+  // **Reading.** It's in a line that has been started.
   claim if @reading is some(position) { @history.has_reached(position) }
+  // Proved of each function that edits a buffer: only scrolling changes what's being read.
   claim every method except [scroll_by, scroll_to] { @reading == old @reading }
   // **Rows.** They're never out of date.
   claim @layout.fits(@history)
-  // **Selection.** Only selecting changes what was selected.
+  // **Selection.** It's in lines that have been started.
   claim if @selected is some(span) {
     @history.has_reached(span.start) and @history.has_reached(span.end)
   }
+  // Proved of each function that edits a buffer: only selecting changes what was selected.
   claim every method except [select, clear_selection] { @selected == old @selected }
-  // **Refusals.** A call that's refused changes nothing.
+  // **Refusals.** Proved of each function that edits a buffer: a call that's refused changes
+  // nothing.
   claim every method {
     if fails { identical(self, old self) }
   }

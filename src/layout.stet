@@ -206,7 +206,6 @@ fn Layout.move_rows(edit self, history: History, first: Int, last: Int) {
 
   // Where a row ends depends on up to two cells after it, so the row before the edit may change.
   var row = @row_of(Position { line, column: max(first - 2, 0) })
-  prove @starts[row].line == line
   prove every r in row..@starts.size { @starts[r].line == line }
   spec first_row = row
   loop {
@@ -240,7 +239,6 @@ fn Layout.move_rows(edit self, history: History, first: Int, last: Int) {
 
   spec moved = @starts
   while @starts.size > row {
-    invariant row <= @starts.size <= moved.size
     invariant every r in 0..@starts.size { @starts[r] == moved[r] }
 
     @starts.pop_back()

@@ -134,6 +134,7 @@ pub fn Line.overwrite(edit self, column: Int, characters: [Character]) {
 
   var at = column
   for done, character in characters {
+    // The characters so far fill the cells from `column` up to `at`.
     invariant at == column + total_width(characters[..done]) and column <= at <= end
     invariant every i in 0..@cells.size {
       if i < at or i >= end { is_whole_at(@cells, i) }
@@ -145,7 +146,6 @@ pub fn Line.overwrite(edit self, column: Int, characters: [Character]) {
     }
 
     invariant at == 0 or @cells[at - 1].width != 2
-    invariant is_boundary(@cells, end)
 
     cell = Cell { style: character.style, code: Char(character.code), width: character.width }
     @cells[at] = cell

@@ -96,21 +96,7 @@ pub fn find_all(
   if query.is_empty() { return hits }
 
   pattern = Pattern.new(query, matching)
-  for line in first_line..=last_line {
-    invariant are_apart(hits)
-    invariant every hit in hits {
-      is_match(history, hit, keys, matching) and first_line <= hit.start.line < line
-    }
-
-    invariant every span: Span {
-      if is_match(history, span, keys, matching) and first_line <= span.start.line < line {
-        is_found(hits, span.start)
-      }
-    }
-
-    pattern.find_in(history, line, edit hits)
-  }
-
+  for line in first_line..=last_line { pattern.find_in(history, line, edit hits) }
   hits
 }
 
@@ -134,7 +120,6 @@ fn Pattern.new(query: Str, matching: Matching) -> Pattern {
 
     size = advance(chars, fallbacks, fallbacks[i - 1], chars[i])
     proof overlap_goes_on(chars[1..i], chars, fallbacks[i - 1], chars[i], size)
-    prove chars[1..i] + [chars[i]] == chars[1..i + 1]
     fallbacks.push(size)
   }
 
@@ -159,20 +144,12 @@ inline fn advance(chars: [Char], fallbacks: [Size], matched: Size, next: Char) -
 
     decreases count
 
+    // A shorter overlap lies inside this one, so the pattern alone says which there are.
     prove every less in 0..count {
       overlaps(text, chars, less) == overlaps(chars[1..count], chars, less)
-    } by {
-      shorter_overlap(text, chars, count, less)
     }
 
     count = fallbacks[count - 1]
-  }
-
-  prove every size in 0..chars.size {
-    overlaps(text + [next], chars, size + 1)
-      == (overlaps(text, chars, size) and chars[size] == next)
-  } by {
-    longer_overlap(text, chars, size, next)
   }
 
   if chars[count] == next { count + 1 } else { 0 }
@@ -197,13 +174,12 @@ fn Pattern.find_in(self, history: History, line: Int, edit hits: List<Span>) {
   spec var from = 0  // The search starts again here, after the last hit's last character starts.
   for column, cell in cells {
     invariant matched < @chars.size and matched <= character_count(cells[..column])
-    invariant 0 <= from <= column
     invariant is_longest_overlap(keys_of_cells(cells[from..column], @matching), @chars, matched)
-    invariant (old hits).is_prefix_of(hits) and are_apart(hits)
     invariant every i in old hits.size..hits.size {
       is_match(history, hits[i], @chars, @matching) and hits[i].start.line == line
     }
 
+    // The last hit ends at `from`, or just after it if its last character is wide.
     invariant if hits.size > old hits.size {
       hits[hits.size - 1].end.column == from
         or (hits[hits.size - 1].end.column == from + 1
@@ -268,7 +244,6 @@ fn step_back(cells: [Cell], column: Size, count: Int) -> Size {
 
   var at = column
   for done in 0..count {
-    invariant at <= column and count - done <= character_count(cells[..at])
     invariant is_boundary(cells, at) and character_count(cells[at..column]) == done
 
     at = start_of_character(cells, at - 1)

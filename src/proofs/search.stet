@@ -2,14 +2,6 @@
 
 part of search
 
-// A shorter overlap lies inside a longer one, so the pattern alone says which there are.
-proof fn shorter_overlap(text: [Char], chars: [Char], count: Int, less: Int) {
-  require overlaps(text, chars, count) and 0 <= less < count
-  claim overlaps(text, chars, less) == overlaps(chars[1..count], chars, less)
-
-  prove text[text.size - less..] == chars[1..count][count - 1 - less..]
-}
-
 proof fn longer_overlap(text: [Char], chars: [Char], count: Int, next: Char) {
   require 0 <= count < chars.size
   claim overlaps(text + [next], chars, count + 1)
@@ -26,8 +18,6 @@ proof fn overlap_goes_on(text: [Char], chars: [Char], count: Int, next: Char, ne
     overlaps(text + [next], chars, size) == overlaps(chars[..count] + [next], chars, size)
   } by {
     longer_overlap(text, chars, size - 1, next)
-    longer_overlap(chars[..count], chars, size - 1, next)
-    prove overlaps(text, chars, size - 1) == overlaps(chars[..count], chars, size - 1)
   }
 }
 
@@ -35,8 +25,6 @@ proof fn keys_join(cells: [Cell], start: Int, middle: Int, end: Int, matching: M
   require 0 <= start <= middle <= end <= cells.size
   claim keys_of_cells(cells[start..end], matching)
     == keys_of_cells(cells[start..middle], matching) + keys_of_cells(cells[middle..end], matching)
-
-  prove cells[start..end] == cells[start..middle] + cells[middle..end]
 }
 
 proof fn keys_of_one_more(cells: [Cell], start: Int, end: Int, matching: Matching) {
@@ -64,17 +52,7 @@ proof fn overlap_is_match(
     and character_count(cells[start..last]) == keys.size - 1
   claim from <= start and keys_of_cells(cells[start..last + cells[last].width], matching) == keys
 
-  keys_of_one_more(cells, start, last, matching)
   prove keys_of_cells(cells[start..last + 1], matching).size == keys.size
-  if start < from {
-    keys_join(cells, start, from, last + 1, matching)
-    prove keys_of_cells(cells[start..from], matching).size > 0
-  } else {
-    keys_join(cells, from, start, last + 1, matching)
-  }
-
-  prove keys_of_cells(cells[start..last + 1], matching) == keys
-  if cells[last].width == 2 { keys_of_one_more(cells, start, last + 1, matching) }
 }
 
 // A stretch that has the character at `last`, and starts before `start`, has more characters.

@@ -164,10 +164,14 @@ test "each row says which of its cells are selected" {
 
 test "the highlight is the copied text, in a window of a real size" {
   text = "0123456789 日本語 ".repeat(45)
-  var buffer = buffer_of(text, each(80, 133, 300), 24)
+  var buffer = buffer_of("{text}\nnext", each(80, 133, 300), 24)
   buffer.select(at(0, 54), at(0, 756))
   expect buffer.selected_text() == "0123456789 日本語 ".repeat(39)
   expect buffer.highlights().join("").replace(">", "") == buffer.selected_text()
+
+  buffer.select(at(0, 54), at(1, 2))
+  expect buffer.selected_text() == "0123456789 日本語 ".repeat(42) + "\nne"
+  expect buffer.highlights().join("").replace(">", "") == buffer.selected_text().replace("\n", "")
 }
 
 test "selecting half of a wide character selects all of it" {

@@ -19,6 +19,9 @@
 5. A bookmark stays with its line, and says that it's gone exactly when that line has been dropped.
 6. The rows show all of the text, once and in order, and none is wider than the window.
 7. What I was reading stays on the screen when the window is resized or more output arrives.
+8. A line holds the characters and styles that were written to it, and ends only when it's told to.
+9. What's highlighted is what's copied, and that's all of what I selected that's still there.
+10. A search finds the query's text and nothing else, and skips a match only if it overlaps a hit.
 
 ## Other rules that a user would notice
 - When the line being read is dropped, the window shows the oldest line, and doesn't follow output.

@@ -57,8 +57,8 @@ Each name begins with `scrollback_Buffer_`.
 - **A style is 64 bits of your own,** which come back in each cell. Gaps have style 0.
 - **The limits count lines and cells, and not rows,** so narrowing the window drops nothing. A cell
   takes 16 bytes and so does a row. Choose limits that fit in memory, since running out aborts.
-- **A bad argument gives a `Problem`,** such as a control character, a window under 2 columns wide,
-  or a line that alone would be over the limit on cells.
+- **A bad argument gives a `Problem`,** such as a control character, U+2028 or U+2029, a window
+  under 2 columns wide, or a line that alone would be over the limit on cells.
 - **Free** the buffer, copied text and search hits with `scrollback_drop_…`. A row's cells are
   borrowed, until the buffer next changes. If threads share a buffer, put a lock around it.
 
@@ -67,27 +67,66 @@ that this was written on, and it took in over 2 million such lines a second.
 
 ## What's proved
 
-- A resize never changes the text that the selection copies.
-- Copied text is exactly the selection's characters, with one line feed for each line that ends in
-  it, and no others.
-- No row, selection or overwrite leaves half of a wide character.
-- Each visible row fits the window, and starts where the one above it stopped. A line wraps only
-  where its next character doesn't fit.
+These hold for every input, at any size.
+
+**Writing**
+- A write leaves exactly the given characters and styles in the current line. Nothing else in it
+  changes, except that a gap, or the half that's left of a wide character, becomes spaces. An erase
+  removes just the characters from its column on.
+- Only `end_line` ends a line. Nothing but that, a write or an erase changes the text.
+- A write is refused only for a bad character, a negative column, or a line that alone would be over
+  the limit on cells. Any call that's refused changes nothing.
 - History stays within its limits. It's dropped in whole lines, oldest first and only when it has to
   be, and a line that has ended never changes.
-- A bookmark stays put unless its line is marked again, and is gone exactly when that line is dropped.
+
+**Selecting and copying**
+- A resize never changes the text that the selection copies.
+- The selection is all of the selected text that's still there, in whole characters, and no more,
+  however much has been dropped, overwritten or erased.
+- Copied text is exactly the selection's characters, with one line feed for each line that ends in
+  it. It has no other line break of any kind that Unicode knows, and no other control but tab.
+- A row's highlight is on just the cells that are copied.
+
+**Rows**
+- No row, selection, highlight, search hit or overwrite leaves half of a wide character.
+- Each visible row fits the window, and starts where the one above it stopped. The rows run from the
+  history's start to its end, and a line wraps only where its next character doesn't fit.
+- Within the window, `position_at` gives the cell under the mouse, and `place_of` gives the row and
+  column where a position is drawn.
 - After you scroll back, the place that you scrolled to stays on the screen through resizes and new
-  output, for as long as its line is kept.
-- A call that's refused changes nothing, and a write isn't refused because older lines fill the
-  history.
-- No argument can put an index or a sum out of range.
+  output, for as long as its line is kept. A window that follows the output shows the last row.
+
+**Bookmarks and search**
+- A bookmark stays put unless its line is marked again, and is gone exactly when that line is dropped.
+  It's shown on the row that it's in, and the previous and next prompts are the nearest that are kept.
+- Each search hit is the query's text, in one of the lines that were asked for. Hits are in order and
+  don't overlap, and none is missed: any other match starts inside a hit.
+
+No argument can put an index or a sum out of range, or make a call loop forever.
+
+### Why the header says "not proved"
+
+scrollback.h lists the claims of `Buffer` that begin `every method` under "Claims stated in the Stet
+source, and not proved". **They are proved,** for each function that edits a buffer. Stet puts that
+form of claim under that heading whatever its verdict. `stet release` fails unless they're proved,
+`stet prove --list-claims` prints their verdicts, and test/header.sh checks that nothing else is
+under that heading. A header from `stet build`, which proves nothing, lists every claim there.
+
+### Where the proofs stop
+
+- They're about the Stet source. They trust Stet's compiler and runtime, and that your C follows the
+  rules at the top of the header.
+- A character's width is whatever the terminal says it is.
+- Ignoring case means Unicode's simple case folding, as Stet's `unicode` package gives it.
+- They say nothing about time or memory.
 
 ## What's only tested
 
-These are tested by examples, and most of them against a plain model too: which cells a write or an
-erase leaves in the current line, what's left of a selection whose text was dropped or overwritten,
-search, a row's highlight and bookmark, finding the next prompt, and turning places into positions
-and back. The programs in hosts/c test the C interface, and a large history.
+- Which `Problem` a refused call gives, and which positions are refused as bad ones.
+- The exact answers of `position_at` and `place_of` for rows of the history that are outside the
+  window.
+- The C interface, by the programs in hosts/c, which also run a large history and a very long line.
 
-Two things are checked at run time: that there's a line to drop when the history is over its limits,
-and that the counts of lines and bookmarks fit in 63 bits.
+Whole sessions are also compared with a plain model, in tiny windows and at a real terminal's size.
+
+One thing is checked at run time: that the counts of lines and bookmarks fit in 63 bits.

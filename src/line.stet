@@ -25,8 +25,9 @@ pub spec fn is_harmless(code: Int) -> Bool {
 pub fn Character.is_valid(self) -> Bool {
   claim result == (@width is 1 | 2 and Char.of(@code) is not none and is_harmless(@code))
 
-  1 <= @width <= 2
-    and @code is 9 | 0x20..=0x7e | 0xa0..=0x2027 | 0x202a..=0xd7ff | 0xe000..=0x10ffff
+  if not 1 <= @width <= 2 { return false }
+  if @code is 0x20..=0x7e { return true }  // Most output is ASCII.
+  @code is 9 | 0xa0..=0x2027 | 0x202a..=0xd7ff | 0xe000..=0x10ffff
 }
 
 // The cells that valid characters take, in order.

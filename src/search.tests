@@ -3,7 +3,7 @@ import ./helpers { history_of }
 // Returns each hit's line, start and end.
 fn found(text: Str, query: Str, matching: Matching = :exact) -> List<(Int, Int, Int)> {
   history = history_of(text)
-  hits = find_all(history, query, matching, 0, history.current_line)
+  hits = find_all(history, query, matching, history.first_line, history.current_line)
   hits.map(hit => (hit.start.line, hit.start.column, hit.end.column))
 }
 
@@ -19,6 +19,10 @@ test "hits don't overlap, and a false start doesn't hide one" {
 
 test "nothing is found across the end of a line, or for an empty query" {
   expect found("ab\ncd", each("bc", "b\nc", "")) == []
+}
+
+test "nothing is found in a line that was dropped" {
+  expect found("x" + "\n".repeat(100) + "x", "x") == [(100, 0, 1)]
 }
 
 test "case can be ignored, in any alphabet" {

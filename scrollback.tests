@@ -61,6 +61,13 @@ test "a progress bar is redrawn in place, across rows" {
   expect buffer.screen() == ["copying", "[####]"]
 }
 
+test "writing nothing is never too long, wherever the cursor is" {
+  var buffer = buffer_of("one\ntwo", 8, 9)
+  column = each(1000, 1001, Int.max_value())
+  expect buffer.overwrite(column, []) == column
+  expect buffer.screen() == ["one", "two"]
+}
+
 test "a long line doesn't end by itself" {
   var buffer = Buffer.new(Limits { max_lines: 9, max_cells: 100_000 }, 80, 24)
   for _ in 0..70_000 { buffer.print("x") }

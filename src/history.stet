@@ -2,7 +2,8 @@
 // or drop any of it.
 
 import ./line {
-  Cell, Character, Line, cells_of, is_erased, is_harmless, is_overwritten, is_whole, total_width,
+  Cell, Character, Line, cells_of, is_erased, is_harmless, is_overwritten, is_whole,
+  overwritten_size, total_width,
 }
 import ./problem { Problem }
 
@@ -121,10 +122,12 @@ pub fn History.has_reached(self, position: Position) -> Bool {
   0 <= position.line <= @current_line and position.column >= 0
 }
 
-// Says that a write is good. However full the history is, older lines will make room for it.
+// Says that a write is good, and that the line it leaves is within the limit. However full the
+// history is, older lines will make room for it.
 pub spec fn History.accepts(self, column: Int, characters: [Character]) -> Bool {
   characters.all(character => character.is_valid())
-    and 0 <= column <= @limits.max_cells - total_width(characters)
+    and column >= 0
+    and overwritten_size(@current.cells, column, cells_of(characters)) <= @limits.max_cells
 }
 
 // Writes over the current line from `column` on, and returns the column after what it wrote.

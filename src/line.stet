@@ -85,13 +85,18 @@ pub fn start_of_character(cells: [Cell], column: Size) -> Size {
   if column < cells.size and cells[column].width == 0 { column - 1 } else { column }
 }
 
+// The size of the line that a write leaves.
+pub spec fn overwritten_size(before: [Cell], column: Int, written: [Cell]) -> Int {
+  if written.is_empty() { before.size } else { max(before.size, column + written.size) }
+}
+
 // Says that `after` is `before` with `written` in it from `column` on, and nothing else changed
 // but a gap that's filled and the half that's left of a wide character.
 pub spec fn is_overwritten(after: [Cell], before: [Cell], column: Int, written: [Cell]) -> Bool {
   if written.is_empty() { return after == before }
 
   end = column + written.size
-  after.size == max(before.size, end) and every i in 0..after.size {
+  after.size == overwritten_size(before, column, written) and every i in 0..after.size {
     after[i] == if column <= i < end { written[i - column] } else { beside(before, column, end, i) }
   }
 }

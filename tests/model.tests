@@ -48,13 +48,15 @@ fn Model.drop_until_within_limits(edit self) {
 
 // Returns false if the write is refused.
 pub fn Model.overwrite(edit self, column: Int, characters: [Character]) -> Bool {
-  end = column + cells_in(characters)
-  if end > @limits.max_cells { return false }
   if characters.is_empty() { return true }
 
+  end = column + cells_in(characters)
   var line = copy @lines[@current()]
   while cells_in(line) < end { line.push(space(0)) }
-  @lines[@current()] = cut_out(line, 0, column) + characters + cut_out(line, end, cells_in(line))
+  line = cut_out(line, 0, column) + characters + cut_out(line, end, cells_in(line))
+  if cells_in(line) > @limits.max_cells { return false }
+
+  @lines[@current()] = line
   @drop_until_within_limits()
   true
 }

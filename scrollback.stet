@@ -139,6 +139,7 @@ export fn Buffer.append(edit self, characters: [Character]) fails Problem {
 // Writes over the current line from `column` on, and returns the column after what it wrote. The
 // column counts cells from the start of the line, however it's wrapped. A gap before it is filled
 // with spaces of style 0. If half of a wide character is replaced, its other half becomes a space.
+// Writing no characters changes nothing, and fills no gap.
 export fn Buffer.overwrite(edit self, column: Int, characters: [Character]) -> Int fails Problem {
   claim succeeds == (old @history).accepts(column, characters)
   claim terminates

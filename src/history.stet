@@ -149,7 +149,7 @@ pub fn History.overwrite(edit self, column: Int, characters: [Character]) -> Int
   if column < 0 { fail :bad_position }
   if not characters.all(character => character.is_valid()) { fail :bad_character }
   width = total_width(characters)
-  if width > @limits.max_cells - column { fail :line_too_long }
+  if width > 0 and width > @limits.max_cells - column { fail :line_too_long }
 
   @current.overwrite(column, characters)
   while @ended_cells > @limits.max_cells - @current.cells.size {

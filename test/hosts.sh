@@ -15,5 +15,8 @@ compile demo
 dist/demo >dist/demo.txt
 diff -u hosts/c/demo.expected dist/demo.txt
 
+compile demo_test
+dist/demo_test
+
 compile scale
 dist/scale

@@ -148,4 +148,5 @@ int main(void) {
   report(&terminal, "first", first);
   report(&terminal, "second", second);
   scrollback_drop_Buffer(&terminal.buffer);
+  return 0;
 }

@@ -33,6 +33,42 @@ static void test_carriage_return(void) {
   check_text(4, U"abc日\r10%\r20%", "abc20%");
 }
 
+// Plays a word that has a character for each bit of `bits` below its highest 1. A 1 is wide.
+static void feed_word(Terminal *terminal, unsigned bits, char32_t narrow, char32_t wide) {
+  for (; bits > 1; bits >>= 1) feed(terminal, (char32_t[]){bits & 1 ? wide : narrow, 0});
+}
+
+static int word_width(unsigned bits) { return bits > 1 ? 1 + (bits & 1) + word_width(bits >> 1) : 0; }
+
+// Plays some text, a resize, and then a status message that's replaced by a last one.
+static scrollback_Text redrawn(int old_width, unsigned text, int width, unsigned message) {
+  Terminal terminal = new_terminal(old_width);
+  feed_word(&terminal, text, 'a', U'日');
+  feed(&terminal, U"\r");
+  resize(&terminal, width);
+  feed(&terminal, U"\r");
+  feed_word(&terminal, message, 'b', U'本');
+  feed(&terminal, U"\rok\033[K");
+  return finish(&terminal);
+}
+
+// A message that fits in a row leaves no trace once it's replaced, whatever came before it.
+static void test_replaced_messages(int old_width, int width) {
+  for (unsigned text = 1; text < 1u << 8; text++) {
+    scrollback_Text expected = redrawn(old_width, text, width, 1);
+    for (unsigned message = 2; message < 2u << width; message++) {
+      if (word_width(message) > width) continue;
+      scrollback_Text found = redrawn(old_width, text, width, message);
+      CHECK(found.size == expected.size && memcmp(found.data, expected.data, found.size) == 0);
+      scrollback_drop_Text(&found);
+    }
+    scrollback_drop_Text(&expected);
+  }
+}
+
 int main(void) {
+  for (int old_width = 2; old_width <= 6; old_width++) {
+    for (int width = 2; width <= 6; width++) test_replaced_messages(old_width, width);
+  }
   test_carriage_return();
 }

@@ -10,6 +10,9 @@ typedef struct {
   scrollback_Buffer buffer;
   int width, height;
   int64_t cursor;  // A column of the unwrapped current line, so a resize leaves it right.
+  // The column that a carriage return goes to. It's kept here, since the library's rows can move
+  // when narrow and wide characters replace each other, and a redraw has to start where the last did.
+  int64_t row_start;
   uint64_t style;  // Here that's just an ANSI color's number.
 } Terminal;
 
@@ -21,12 +24,7 @@ static void require(bool is_ok, const char *what) {
 
 static void new_line(Terminal *terminal) {
   scrollback_Buffer_end_line(&terminal->buffer);
-  terminal->cursor = 0;
-}
-
-static void carriage_return(Terminal *terminal) {
-  scrollback_Position cursor = {scrollback_Buffer_end(&terminal->buffer).line, terminal->cursor};
-  terminal->cursor -= scrollback_Buffer_place_of(&terminal->buffer, &cursor).value.column;
+  terminal->cursor = terminal->row_start = 0;
 }
 
 static void put(Terminal *terminal, char32_t code) {
@@ -36,7 +34,10 @@ static void put(Terminal *terminal, char32_t code) {
       scrollback_Buffer_overwrite(&terminal->buffer, terminal->cursor, (scrollback_CharacterSlice){&character, 1});
 
   // Output is untrusted, so a refusal mustn't end the terminal. This one discards the character.
-  if (written.kind == scrollback_IntOrProblem_ok) terminal->cursor = written.ok;
+  if (written.kind != scrollback_IntOrProblem_ok) return;
+
+  if (written.ok - terminal->row_start > terminal->width) terminal->row_start = terminal->cursor;
+  terminal->cursor = written.ok;
 }
 
 // Understands line endings, carriage returns, ESC [ n m (color) and ESC [ K (erase).
@@ -45,7 +46,7 @@ static void feed(Terminal *terminal, const char32_t *text) {
     if (*text == '\n') {
       new_line(terminal);
     } else if (*text == '\r') {
-      carriage_return(terminal);
+      terminal->cursor = terminal->row_start;
     } else if (text[0] == '\033' && text[1] == '[') {
       uint64_t number = 0;
       for (text += 2; *text >= '0' && *text <= '9'; text++) number = number * 10 + (*text - '0');
@@ -98,6 +99,10 @@ static void draw(const Terminal *terminal, const char *title) {
 static void resize(Terminal *terminal, int width) {
   scrollback_NothingOrProblem resized = scrollback_Buffer_resize(&terminal->buffer, width, terminal->height);
   require(resized.kind == scrollback_NothingOrProblem_ok, "resize");
+  if (width == terminal->width) return;
+
+  scrollback_Position cursor = {scrollback_Buffer_end(&terminal->buffer).line, terminal->cursor};
+  terminal->row_start = terminal->cursor - scrollback_Buffer_place_of(&terminal->buffer, &cursor).value.column;
   terminal->width = width;
 }
 

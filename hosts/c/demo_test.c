@@ -31,6 +31,17 @@ static void test_carriage_return(void) {
   check_text(4, U"abcdef\rX", "abcdXf");
   check_text(4, U"abcdef\nghi\rX", "abcdef\nXhi");
   check_text(4, U"abc日\r10%\r20%", "abc20%");
+
+  // After a resize, it goes to the start of the row that the cursor is in now.
+  Terminal terminal = new_terminal(4);
+  feed(&terminal, U"abcdefgh");
+  resize(&terminal, 3);
+  feed(&terminal, U"\r");
+  CHECK(terminal.cursor == 6);
+  resize(&terminal, 9);
+  feed(&terminal, U"\r");
+  CHECK(terminal.cursor == 0);
+  scrollback_drop_Buffer(&terminal.buffer);
 }
 
 // Plays a word that has a character for each bit of `bits` below its highest 1. A 1 is wide.

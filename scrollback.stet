@@ -114,6 +114,7 @@ export fn Buffer.new(limits: Limits, width: Int, height: Int) -> Buffer fails Pr
   claim if succeeds {
     result.end() == Position { line: 0, column: 0 }
       and result.selection() is none
+      and result.selected is none
       and result.is_following()
       and every id: Int { result.bookmark(id) is :unknown }
   }
@@ -438,7 +439,8 @@ export fn Buffer.select(edit self, anchor: Position, pointer: Position) fails Pr
 }
 
 export fn Buffer.clear_selection(edit self) {
-  claim @selection() is none
+  // It's forgotten even if its text had been erased, so later output can't bring it back.
+  claim @selection() is none and @selected is none
 
   @selected = none
 }

@@ -238,6 +238,16 @@ test "a selection stays on its cells when they're overwritten or erased" {
   expect buffer.selection() is none
 }
 
+test "an erased selection comes back with new text in its cells, unless it was cleared" {
+  var buffer = buffer_of("ls -l", 9, 1)
+  buffer.select(buffer.start(), buffer.end())
+  buffer.erase_from(0)
+  is_cleared = each(false, true)
+  if is_cleared { buffer.clear_selection() }
+  buffer.print("cd src")
+  expect buffer.selected_text() == if is_cleared { "" } else { "cd sr" }
+}
+
 test "a refused selection leaves the old one" {
   var buffer = buffer_of("abc", 9, 1)
   buffer.select(at(0, 0), at(0, 2))

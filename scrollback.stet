@@ -5,6 +5,9 @@ pub module
 // A panic would end the terminal, so each index and sum has to be proved safe.
 must only panic explicitly
 
+// An endless loop would freeze it.
+must terminate
+
 import ./src/bookmarks as marks { Bookmarks }
 import ./src/history as histories { History }
 import ./src/layout as layouts { Layout, Width }

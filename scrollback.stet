@@ -9,7 +9,7 @@ must only panic explicitly
 must terminate
 
 import ./src/bookmarks as marks { Bookmarks }
-import ./src/history as histories { History }
+import ./src/history as histories { History, is_right_refusal }
 import ./src/layout as layouts { Layout, Width }
 import ./src/line as lines { cells_of, is_erased, is_overwritten, is_whole }
 import ./src/problem
@@ -107,9 +107,17 @@ pub type Buffer {
 
 spec fn Buffer.current_cells(self) -> [Cell] { @history.cells(@history.current_line) }
 
+// Says that a call has to accept this position. Its line may have been dropped, or be shorter.
+spec fn Buffer.is_good(self, position: Position) -> Bool {
+  0 <= position.line <= @end().line and position.column >= 0
+}
+
 // Makes a buffer that has one empty line, for a window of `width` columns and `height` rows.
 export fn Buffer.new(limits: Limits, width: Int, height: Int) -> Buffer fails Problem {
   claim succeeds == (limits.max_lines >= 1 and limits.max_cells >= 1 and width >= 2 and height >= 1)
+  claim if fails :bad_limit { limits.max_lines < 1 or limits.max_cells < 1 }
+  claim if fails :bad_size { width < 2 or height < 1 }
+  claim succeeds or fails :bad_limit | :bad_size
   claim if succeeds {
     result.history.limits == limits and result.layout.width == width and result.height == height
   }
@@ -130,6 +138,9 @@ export fn Buffer.new(limits: Limits, width: Int, height: Int) -> Buffer fails Pr
 // Adds characters to the end of the current line.
 export fn Buffer.append(edit self, characters: [Character]) fails Problem {
   claim succeeds == (old @history).accepts((old self).end().column, characters)
+  claim if fails problem {
+    is_right_refusal(problem, (old self).end().column, characters)
+  }
 
   // **As written.** The line gains these characters in their styles, and doesn't end.
   claim @end().line == (old self).end().line
@@ -146,6 +157,7 @@ export fn Buffer.append(edit self, characters: [Character]) fails Problem {
 // Writing no characters changes nothing, and fills no gap.
 export fn Buffer.overwrite(edit self, column: Int, characters: [Character]) -> Int fails Problem {
   claim succeeds == (old @history).accepts(column, characters)
+  claim if fails problem { is_right_refusal(problem, column, characters) }
   claim terminates
 
   // **As written.** The line holds these characters in their styles, and doesn't end.
@@ -164,6 +176,7 @@ export fn Buffer.overwrite(edit self, column: Int, characters: [Character]) -> I
 // Removes every character of the current line that has a cell at or after `column`.
 export fn Buffer.erase_from(edit self, column: Int) fails Problem {
   claim succeeds == (column >= 0)
+  claim succeeds or fails :bad_position
   claim terminates
   claim @end().line == (old self).end().line
   claim if succeeds {
@@ -190,6 +203,7 @@ export fn Buffer.end_line(edit self) {
 // Rewraps the history for a window of a new size.
 export fn Buffer.resize(edit self, width: Int, height: Int) fails Problem {
   claim succeeds == (width >= 2 and height >= 1)
+  claim succeeds or fails :bad_size
   claim if succeeds {
     @layout.width == width and @height == height
   } else {
@@ -341,7 +355,8 @@ export fn Buffer.scroll_by(edit self, rows: Int) {
 // Moves the window so that `position` is in its top row, or as near as the history allows. If
 // that's the bottom, as it is for the buffer's end, the window follows the output.
 export fn Buffer.scroll_to(edit self, position: Position) fails Problem {
-  claim succeeds == @history.has_reached(position)
+  claim succeeds == @is_good(position)
+  claim succeeds or fails :bad_position
   claim if succeeds and @history.has_line(position.line) { @shows(position) }
   claim if succeeds and @top_row() < @row_count() - @height { @reading == position }
   claim if succeeds {
@@ -431,7 +446,8 @@ export fn Buffer.select(edit self, anchor: Position, pointer: Position) fails Pr
   spec span = Span { start: min(anchor, pointer), end: max(anchor, pointer) }
 
   claim if is_kept(@history, span) { succeeds and @selection() == span }
-  claim succeeds == (@history.has_reached(anchor) and @history.has_reached(pointer))
+  claim succeeds == (@is_good(anchor) and @is_good(pointer))
+  claim succeeds or fails :bad_position
   claim if succeeds { is_what_is_left(@history, @selection(), span) }
 
   // It's cut to the text that's there now, so later output can't join it.
@@ -494,6 +510,7 @@ export fn Buffer.add_bookmark(edit self, column: Int) -> Int fails Problem {
   spec line = old @history.current_line
 
   claim succeeds == (column >= 0)
+  claim succeeds or fails :bad_position
   claim if succeeds { @bookmark(result) == :at(Position { line, column }) }
 
   // No other line's bookmark changes, and one that's gone never comes back.
@@ -551,6 +568,7 @@ export fn Buffer.search(
   last_line: Int,
 ) -> List<Span> fails Problem {
   claim succeeds == (query.utf8() is not none)
+  claim succeeds or fails :bad_query
   claim terminates
 
   // **True hits.** Each is the query's text, in whole characters from one of those lines.

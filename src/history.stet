@@ -97,6 +97,7 @@ pub spec fn History.is_edit_of(self, earlier: History, first: Int, last: Int) ->
 
 pub fn History.new(limits: Limits) -> History fails Problem {
   claim fails == (limits.max_lines < 1 or limits.max_cells < 1)
+  claim succeeds or fails :bad_limit
   claim if succeeds { result.current_line == 0 and result.cells(0).is_empty() }
   claim if succeeds { result.limits == limits and result.is_within_limits() }
 
@@ -130,10 +131,23 @@ pub spec fn History.accepts(self, column: Int, characters: [Character]) -> Bool 
     and overwritten_size(@current.cells, column, cells_of(characters)) <= @limits.max_cells
 }
 
+// Says that the problem is true of a write that was refused. A terminal may end a line that's too
+// long, so that's never the answer to a write with anything else wrong.
+pub spec fn is_right_refusal(problem: Problem, column: Int, characters: [Character]) -> Bool {
+  are_valid = characters.all(character => character.is_valid())
+  match problem {
+    :bad_position => column < 0
+    :bad_character => not are_valid
+    :line_too_long => column >= 0 and are_valid
+    else => false
+  }
+}
+
 // Writes over the current line from `column` on, and returns the column after what it wrote.
 pub fn History.overwrite(edit self, column: Int, characters: [Character]) -> Int fails Problem {
   proved require @is_within_limits()
   claim succeeds == @accepts(column, characters)
+  claim if fails problem { is_right_refusal(problem, column, characters) }
   claim if fails { identical(self, old self) }
   claim @is_within_limits() and @continues(old self) and @current_line == old @current_line
   claim @dropped_only_what_it_had_to(old self)
@@ -162,6 +176,7 @@ pub fn History.overwrite(edit self, column: Int, characters: [Character]) -> Int
 }
 
 pub fn History.erase_from(edit self, column: Int) fails Problem {
+  claim succeeds or fails :bad_position
   claim if fails { identical(self, old self) }
   claim @continues(old self) and @cell_count() <= (old self).cell_count()
   claim @first_line == old @first_line and @current_line == old @current_line

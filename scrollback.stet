@@ -380,6 +380,14 @@ export fn Buffer.position_at(self, place: Place) -> Position {
       == Position { ..row.start, column: row.start.column + place.column.clamp(0, row.cells.size) }
   }
 
+  // In the window or out of it, it's in the place's row, and as near its column as that row goes.
+  claim if 0 <= @top_row() + place.row < @row_count() {
+    row = @top_row() + place.row
+    start = @layout.start(row)
+    size = @row_end(row) - start.column
+    result == Position { ..start, column: start.column + place.column.clamp(0, size) }
+  }
+
   claim if @top_row() + place.row < 0 { result == @start() }
   claim if @top_row() + place.row >= @row_count() { result == @end() }
 
@@ -404,10 +412,27 @@ export fn Buffer.place_of(self, position: Position) -> Place? {
       and place.column == position.column - row.start.column
   }
 
+  // In the window or out of it, it's the row of the history that has the position.
+  claim if result is some(place) {
+    row = @top_row() + place.row
+    0 <= row < @row_count()
+      and @layout.start(row) == Position { ..position, column: position.column - place.column }
+      and place.column >= 0
+      and (position.column < @row_end(row) or not @layout.wraps(row))
+  }
+
   if not @history.has_reached(position) or position.line < @history.first_line { return none }
 
   row = @layout.row_of(position)
   Place { row: row - @top_row(), column: position.column - @layout.start(row).column }
+}
+
+// The column after a row's last cell. Rows count from the top of the history here.
+spec fn Buffer.row_end(self, row: Int) -> Int {
+  require 0 <= row < @row_count()
+
+  line = @layout.start(row).line
+  if @layout.wraps(row) { @layout.start(row + 1).column } else { @history.cells(line).size }
 }
 
 // Says that the position is at one of the row's cells, or is past the end of a line that ends

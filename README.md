@@ -65,6 +65,10 @@ Each name begins with `scrollback_Buffer_`.
 With 200,000 lines of 60 cells, a resize took about 4 ms and a search about 40 ms on the machine
 that this was written on, and it took in over 2 million such lines a second.
 
+**Overwrite in long runs, and not a character at a time.** In a line that's all wide characters, one
+overwrite can move every row below it. Replacing a million such cells one at a time took 0.3 s at 81
+columns, 3 s at 21, and minutes at 3. In runs of 4,000 it took 0.2 s even there.
+
 ## What's proved
 
 These hold for every input, at any size.

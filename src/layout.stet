@@ -185,7 +185,8 @@ pub fn Layout.add_line(edit self, history: History) {
 }
 
 // Catches up after the current line was overwritten from column `first` to `last`, or was cut short
-// where both of those are. Only the rows that move are visited, so a long line stays cheap to edit.
+// where both of those are. Only the rows that move are visited. That's usually one or two, but an
+// edit in an unbroken run of wide characters can move every later row of the run.
 pub fn Layout.rewrap_edit(edit self, history: History, first: Int, last: Int) {
   proved require 0 <= first <= last and @fits_but_for_edit(history, first, last)
   claim @fits(history) and @width == old @width

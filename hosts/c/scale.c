@@ -100,8 +100,28 @@ static void one_long_line(void) {
   scrollback_drop_Buffer(&buffer);
 }
 
+// At an odd width, each of these writes moves all of the rows below it. So the time grows with the
+// number of calls times the size of the line, and README.md asks for long runs.
+static void one_wide_line(void) {
+  enum { CELLS = 1000000, RUN = 4000, WIDTH = 3 };
+  static scrollback_Character run[RUN];
+  scrollback_CharacterSlice whole = {run, RUN};
+  scrollback_Buffer buffer = new_buffer(LINES, CELLS, WIDTH, HEIGHT);
+  for (int i = 0; i < RUN; i++) run[i] = (scrollback_Character){.code = 0x65e5, .width = 2};
+  for (int i = 0; i < CELLS; i += 2 * RUN) CHECK_OK(scrollback_Buffer_append(&buffer, whole));
+  CHECK(scrollback_Buffer_row_count(&buffer) == CELLS / 2);
+  lap(NULL);
+
+  for (int i = 0; i < RUN; i++) run[i] = (scrollback_Character){.code = 'a', .width = 1};
+  for (int i = 0; i < CELLS; i += RUN) CHECK(scrollback_Buffer_overwrite(&buffer, i, whole).ok == i + RUN);
+  CHECK(scrollback_Buffer_row_count(&buffer) == (CELLS + WIDTH - 1) / WIDTH);
+  lap("overwrite 1,000,000 cells of wide characters, 4,000 at a time");
+  scrollback_drop_Buffer(&buffer);
+}
+
 int main(void) {
   lap(NULL);
   many_lines();
   one_long_line();
+  one_wide_line();
 }

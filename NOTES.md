@@ -10,6 +10,14 @@
   here is one code point, and a width of 0 is refused. The terminal has to compose what it can.
 - **Are U+2028 and U+2029 text?** They aren't controls, but Unicode makes them line breaks, and many
   editors paste them as such. So they're refused, to keep rule 3. The terminal can write a space.
+- **Should a selection end when its text is replaced?** It stays on its cells. So if `ls -l` is
+  selected, erased and followed by `rm -r x`, it copies `rm -r`. The other way is to clear it when
+  one of its cells changes, which would lose a selection each time a prompt is redrawn.
+- **Should a tab be wider than 2 cells?** It's 1 or 2 like any character. A terminal that fills the
+  rest of a tab stop with spaces gets those spaces in copied text too.
+- **Must every overwrite be fast?** In a huge line of wide characters, one can cost as much as
+  rewrapping that line (see README.md). Putting that off until rows are read would cure it, but the
+  calls that draw could then no longer take a `const` buffer.
 
 ## Rules that must always hold
 1. Resizing never changes the text that my selection copies.
@@ -31,4 +39,4 @@
 - Copied text keeps a line's trailing spaces, if the terminal wrote them.
 - A line has one bookmark at most. Marking it again moves that bookmark, and erasing doesn't.
 - A search compares code points, so `é` doesn't match `e` or, ignoring case, `ß` match `ss`.
-- A tab is the only control character that can be written. It takes the width that it's given.
+- A tab is the only control character that can be written. It takes the 1 or 2 cells that it's given.

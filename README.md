@@ -55,12 +55,16 @@ Each name begins with `scrollback_Buffer_`.
 - **A position is a line's number and a column of the unwrapped line,** so any that you keep, such as
   your cursor or a search hit, is still right after a resize.
 - **A style is 64 bits of your own,** which come back in each cell. Gaps have style 0.
-- **The limits count lines and cells, and not rows,** so narrowing the window drops nothing. A cell
-  takes 16 bytes and so does a row. Choose limits that fit in memory, since running out aborts.
+- **The limits count lines and cells, and not rows,** so narrowing the window drops nothing. Choose
+  both to fit in memory, since running out aborts. Ordinary output takes about 17 bytes a cell. The
+  worst that was measured is 72 a cell and 144 a line, and the room that one very long line or a very
+  narrow window needed is kept until the buffer is freed.
 - **A bad argument gives a `Problem`,** such as a control character, U+2028 or U+2029, a window
-  under 2 columns wide, or a line that alone would be over the limit on cells.
-- **Free** the buffer, copied text and search hits with `scrollback_drop_…`. A row's cells are
-  borrowed, until the buffer next changes. If threads share a buffer, put a lock around it.
+  under 2 columns wide, or a line that alone would be over the limit on cells. The exception is a
+  `matching` that isn't one of its two constants, which aborts.
+- **Free** the buffer, copied text and search hits with `scrollback_drop_…`. Copied text has a size,
+  and no zero byte after it. A row's cells are borrowed, until the buffer next changes. If threads
+  share a buffer, put a lock around it.
 
 With 200,000 lines of 60 cells, a resize took about 4 ms and a search about 40 ms on the machine
 that this was written on, and it took in over 2 million such lines a second.
@@ -79,32 +83,36 @@ These hold for every input, at any size.
   removes just the characters from its column on.
 - Only `end_line` ends a line. Nothing but that, a write or an erase changes the text.
 - A write is refused only for a bad character, a negative column, or a line that alone would be over
-  the limit on cells. Any call that's refused changes nothing.
+  the limit on cells. Any call that's refused changes nothing, and its `Problem` names something
+  that was really wrong with it.
 - History stays within its limits. It's dropped in whole lines, oldest first and only when it has to
   be, and a line that has ended never changes.
 
 **Selecting and copying**
 - A resize never changes the text that the selection copies.
-- The selection is all of the selected text that's still there, in whole characters, and no more,
-  however much has been dropped, overwritten or erased.
+- The selection is all of the selected cells that are still there, widened to whole characters, and
+  no more. If those cells are written again, it has their new text. Once cleared, it stays cleared.
 - Copied text is exactly the selection's characters, with one line feed for each line that ends in
-  it. It has no other line break of any kind that Unicode knows, and no other control but tab.
+  it. It has no other line break of any kind that Unicode knows, and no other control code but tab.
+  Invisible characters that aren't control codes, such as U+202E, are copied as they were written.
 - A row's highlight is on just the cells that are copied.
 
 **Rows**
 - No row, selection, highlight, search hit or overwrite leaves half of a wide character.
 - Each visible row fits the window, and starts where the one above it stopped. The rows run from the
   history's start to its end, and a line wraps only where its next character doesn't fit.
-- Within the window, `position_at` gives the cell under the mouse, and `place_of` gives the row and
-  column where a position is drawn.
+- `position_at` gives the cell under the mouse, or the end of its row if there's none. `place_of`
+  gives a position's row and column. Both hold for rows above and below the window too.
 - After you scroll back, the place that you scrolled to stays on the screen through resizes and new
-  output, for as long as its line is kept. A window that follows the output shows the last row.
+  output, for as long as its line is kept. A window that follows the output shows the last row. Any
+  scroll that ends at the bottom follows the output, even one to a search hit in the last screenful.
 
 **Bookmarks and search**
 - A bookmark stays put unless its line is marked again, and is gone exactly when that line is dropped.
   It's shown on the row that it's in, and the previous and next prompts are the nearest that are kept.
 - Each search hit is the query's text, in one of the lines that were asked for. Hits are in order and
-  don't overlap, and none is missed: any other match starts inside a hit.
+  don't overlap, and none is missed: any other match starts inside a hit. A match may cross a wrap,
+  but not the end of a line.
 
 No argument can put an index or a sum out of range, or make a call loop forever.
 
@@ -126,10 +134,8 @@ under that heading. A header from `stet build`, which proves nothing, lists ever
 
 ## What's only tested
 
-- Which `Problem` a refused call gives, and which positions are refused as bad ones.
-- The exact answers of `position_at` and `place_of` for rows of the history that are outside the
-  window.
-- The C interface, by the programs in hosts/c, which also run a large history and a very long line.
+- The C interface, by the programs in hosts/c, which also run a large history and very long lines.
+- The demo, including where its carriage returns go.
 
 Whole sessions are also compared with a plain model, in tiny windows and at a real terminal's size.
 

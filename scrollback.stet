@@ -522,7 +522,7 @@ export fn Buffer.selected_text(self) -> Text {
     result.is_empty()
   }
 
-  // **Safe to paste.** It has no line break but line feed, and no other control but tab.
+  // **Plain.** It has no line break but line feed, and no other control code but tab.
   claim is_plain(result)
 
   text_of(@history, @selection() else return "")

@@ -71,7 +71,7 @@ that this was written on, and it took in over 2 million such lines a second.
 
 **Overwrite in long runs, and not a character at a time.** In a line that's all wide characters, one
 overwrite can move every row below it. Replacing a million such cells one at a time took 0.3 s at 81
-columns, 3 s at 21, and minutes at 3. In runs of 4,000 it took 0.2 s even there.
+columns, 3 s at 21, and over 100 s at 3. In runs of 4,000 it took 0.2 s even there.
 
 ## What's proved
 

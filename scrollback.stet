@@ -9,9 +9,9 @@ must only panic explicitly
 must terminate
 
 import ./src/bookmarks as marks { Bookmarks }
-import ./src/history as histories { History, is_right_refusal }
+import ./src/history as histories { History }
 import ./src/layout as layouts { Layout, Width }
-import ./src/line as lines { cells_of, is_erased, is_overwritten, is_whole }
+import ./src/line as lines { Line, cells_of, is_whole }
 import ./src/problem
 import ./src/search { are_apart, is_found, is_match, keys_of_query }
 import ./src/selection as spans {
@@ -105,7 +105,7 @@ pub type Buffer {
     if fails { identical(self, old self) }
   }
 
-spec fn Buffer.current_cells(self) -> [Cell] { @history.cells(@history.current_line) }
+spec fn Buffer.current(self) -> Line { @history.line(@history.current_line) }
 
 // Says that a call has to accept this position. Its line may have been dropped, or be shorter.
 spec fn Buffer.is_good(self, position: Position) -> Bool {
@@ -135,17 +135,19 @@ export fn Buffer.new(limits: Limits, width: Int, height: Int) -> Buffer fails Pr
   Buffer { history, layout, height: Height.of(height) else fail :bad_size }
 }
 
-// Adds characters to the end of the current line.
+// Adds characters to the end of the current line. A code point of width 0 joins the character
+// before it, which may be from an earlier write to this line.
 export fn Buffer.append(edit self, characters: [Character]) fails Problem {
   claim succeeds == (old @history).accepts((old self).end().column, characters)
   claim if fails problem {
-    is_right_refusal(problem, (old self).end().column, characters)
+    @history.is_right_refusal(problem, (old self).end().column, characters)
   }
 
   // **As written.** The line gains these characters in their styles, and doesn't end.
   claim @end().line == (old self).end().line
   claim if succeeds {
-    @current_cells() == (old self).current_cells() + cells_of(characters)
+    @current().cells == (old self).current().cells + cells_of(characters)
+      and @current().is_written((old self).current(), (old self).end().column, characters)
   }
 
   _ = @overwrite(@end().column, characters)
@@ -155,15 +157,19 @@ export fn Buffer.append(edit self, characters: [Character]) fails Problem {
 // column counts cells from the start of the line, however it's wrapped. A gap before it is filled
 // with spaces of style 0. If half of a wide character is replaced, its other half becomes a space.
 // Writing no characters changes nothing, and fills no gap.
+//
+// A code point of width 0 replaces nothing, and joins the character before it. At the start of a
+// write, that's the one that ends at `column`. A character that's replaced loses those that joined
+// it.
 export fn Buffer.overwrite(edit self, column: Int, characters: [Character]) -> Int fails Problem {
   claim succeeds == (old @history).accepts(column, characters)
-  claim if fails problem { is_right_refusal(problem, column, characters) }
+  claim if fails problem { @history.is_right_refusal(problem, column, characters) }
   claim terminates
 
   // **As written.** The line holds these characters in their styles, and doesn't end.
   claim @end().line == (old self).end().line
   claim if succeeds {
-    is_overwritten(@current_cells(), (old self).current_cells(), column, cells_of(characters))
+    @current().is_written((old self).current(), column, characters)
       and result == column + cells_of(characters).size
   }
 
@@ -179,9 +185,7 @@ export fn Buffer.erase_from(edit self, column: Int) fails Problem {
   claim succeeds or fails :bad_position
   claim terminates
   claim @end().line == (old self).end().line
-  claim if succeeds {
-    is_erased(@current_cells(), (old self).current_cells(), column)
-  }
+  claim if succeeds { @current().is_erased((old self).current(), column) }
 
   @history.erase_from(column)
   end = @history.end().column
@@ -193,7 +197,8 @@ export fn Buffer.end_line(edit self) {
   spec line = old @history.current_line
 
   claim @end() == Position { line: line + 1, column: 0 }
-  claim if @line_cells(line) is some(cells) { cells == (old self).current_cells() }
+  claim if @line_cells(line) is some(cells) { cells == (old self).current().cells }
+  claim if @history.has_line(line) { @history.line(line).is_same_as((old self).current()) }
 
   @history.end_line()
   @layout.add_line(@history)
@@ -232,6 +237,24 @@ export fn Buffer.line_cells(self, line: Int) -> [Cell]? {
   claim if result is some(cells) { cells == @history.cells(line) }
 
   if @history.first_line <= line <= @history.current_line { @history.cells(line) } else { none }
+}
+
+// Returns the code points that have joined the character at `position`, in order. They follow the
+// `code` of its cell, and both cells of a wide character give the same ones. It's empty if there
+// are none, or if no character is there. They belong to the buffer, and last until it's next
+// changed.
+export fn Buffer.joined_at(self, position: Position) -> [Char] {
+  claim if @line_cells(position.line) is some(cells) and cells.get(position.column) is some(cell) {
+    last_column = if cell.width == 2 { position.column + 1 } else { position.column }
+    result == @history.line(position.line).joined.after(last_column)
+  } else {
+    result.is_empty()
+  }
+
+  claim result.size <= 30
+
+  if not @history.first_line <= position.line <= @history.current_line { return [] }
+  @history.line(position.line).joined_at(position.column)
 }
 
 // Returns how many rows the whole history takes at the window's width.

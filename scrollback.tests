@@ -1,4 +1,4 @@
-import ./src/helpers { characters, picture }
+import ./src/helpers { characters, full_picture, picture }
 
 fn Buffer.print(edit self, text: Str) {
   for index, line in text.split('\n').list() {
@@ -320,4 +320,51 @@ test "a search covers the lines that were asked for and are kept" {
   expect buffer.search("a", :exact, 2, 2) == [Span { start: at(2, 0), end: at(2, 1) }]
   expect buffer.search("a", :exact, 3, 2) == []
   expect buffer.search([0xff], :exact, 0, 3) fails :bad_query
+}
+
+const acute = "\u{301}"
+
+fn Buffer.last_line(self) -> Text { full_picture(@history.line(@end().line)) }
+
+test "a code point that joins later takes no column, and its style is ignored" {
+  var buffer = buffer_of("", 4, 5)
+  buffer.append(characters("cafe", 1))
+  buffer.append(characters(acute, 2))
+  expect buffer.row_count() == 1
+  expect (try buffer.visible_row(0)).cells[3] == Cell { style: 1, code: 'e', width: 1 }
+  expect buffer.joined_at(at(0, 3)) == ['\u{301}']
+
+  expect buffer.overwrite(2, characters("\u{307}")) == 2
+  expect buffer.last_line() == "ca\u{307}fe{acute}"
+}
+
+test "joined code points can be read at either cell of any character that's kept" {
+  buffer = buffer_of("a{acute}\nb日{acute}\u{302}\n\n", 2, 1, max_lines: 3)
+  expect buffer.joined_at(at(1, each(1, 2))) == ['\u{301}', '\u{302}']
+  expect buffer.joined_at(at(1, each(Int.min_value(), -1, 0, 3, Int.max_value()))).is_empty()
+  expect buffer.joined_at(at(each(Int.min_value(), 0, 2, 4, Int.max_value()), 0)).is_empty()
+}
+
+test "a code point with nothing to join, or no room, is refused" {
+  var buffer = buffer_of("a日", 10, 5)
+  column = each(0, 2, 4, Int.max_value())
+  expect buffer.overwrite(column, characters("{acute}x")) fails :bad_character
+  expect buffer.overwrite(-1, characters(acute)) fails :bad_position
+  expect buffer.append([Character { style: 0, code: 9, width: 0 }]) fails :bad_character
+  expect buffer.last_line() == "a日>"
+
+  buffer.print(acute.repeat(30))
+  expect buffer.append(characters(acute)) fails :bad_character
+  expect buffer.last_line() == "a日>" + acute.repeat(30)
+  buffer.end_line()
+  expect buffer.append(characters(acute)) fails :bad_character
+}
+
+test "erased code points don't come back with the next character" {
+  var buffer = buffer_of("e{acute}o{acute}", 10, 5)
+  buffer.erase_from(1)
+  buffer.print("o")
+  expect buffer.last_line() == "e{acute}o" and buffer.joined_at(at(0, 1)).is_empty()
+  buffer.print("\ne")
+  expect buffer.last_line() == "e"
 }

@@ -1,10 +1,19 @@
 import ./history { History, Limits }
-import ./line { Cell, Character }
+import ./line { Cell, Character, Line }
 
-// In the tests, every character from U+1100 on is wide.
+// In the tests, accents, Thai's upper vowels, the joiner and the laptop have width 0, and
+// everything else from U+1100 on is wide.
+fn width_of(code: u32) -> u8 {
+  match code {
+    0x300..=0x36f | 0xe31 | 0xe35 | 0x200d | 0x1f4bb => 0
+    0..=0x10ff => 1
+    else => 2
+  }
+}
+
 pub fn characters(text: Str, style: u64 = 0) -> List<Character> {
   text.char_list().map(char => {
-    Character { style, code: u32(char), width: if u32(char) >= 0x1100 { 2 } else { 1 } }
+    Character { style, code: u32(char), width: width_of(u32(char)) }
   })
 }
 
@@ -13,6 +22,17 @@ pub fn picture(cells: [Cell]) -> Text {
   var text = ""
   for cell in cells {
     text.push_char(if cell.width == 0 { '>' } else { cell.code })
+  }
+
+  text
+}
+
+// The same, with each character's joined code points after its last cell.
+pub fn full_picture(line: Line) -> Text {
+  var text = ""
+  for column in 0..line.cells.size {
+    text.add(picture(line.cells[column..column + 1]))
+    for code in line.joined.after(column) { text.push_char(code) }
   }
 
   text

@@ -2,8 +2,7 @@
 // or drop any of it.
 
 import ./line {
-  Cell, Character, Line, cells_of, is_erased, is_harmless, is_overwritten, is_whole,
-  overwritten_size, total_width,
+  Cell, Character, Line, cells_of, is_harmless, is_whole, overwritten_size, total_width,
 }
 import ./problem { Problem }
 
@@ -71,7 +70,9 @@ pub spec fn History.continues(self, earlier: History) -> Bool {
   @limits == earlier.limits
     and earlier.first_line <= @first_line
     and earlier.current_line <= @current_line
-    and every line in @first_line..earlier.current_line { @cells(line) == earlier.cells(line) }
+    and every line in @first_line..earlier.current_line {
+      identical(@line(line), earlier.line(line))
+    }
 }
 
 // Says that if lines were dropped, keeping the last of them would have broken a limit.
@@ -105,11 +106,17 @@ pub fn History.new(limits: Limits) -> History fails Problem {
   History { limits }
 }
 
+pub fn History.line(self, line: Int) -> read Line {
+  proved require @has_line(line)
+
+  if line == @current_line { @current } else { @ended[line - @first_line] }
+}
+
 pub fn History.cells(self, line: Int) -> [Cell] {
   proved require @has_line(line)
   claim is_whole(result) and every cell in result { is_harmless(Int(cell.code)) }
 
-  if line == @current_line { @current.cells } else { @ended[line - @first_line].cells }
+  @line(line).cells
 }
 
 pub fn History.start(self) -> Position { Position { line: @first_line, column: 0 } }
@@ -126,19 +133,24 @@ pub fn History.has_reached(self, position: Position) -> Bool {
 // Says that a write is good, and that the line it leaves is within the limit. However full the
 // history is, older lines will make room for it.
 pub spec fn History.accepts(self, column: Int, characters: [Character]) -> Bool {
-  characters.all(character => character.is_valid())
-    and column >= 0
+  column >= 0
+    and @current.are_good(column, characters)
     and overwritten_size(@current.cells, column, cells_of(characters)) <= @limits.max_cells
 }
 
 // Says that the problem is true of a write that was refused. A terminal may end a line that's too
 // long, so that's never the answer to a write with anything else wrong.
-pub spec fn is_right_refusal(problem: Problem, column: Int, characters: [Character]) -> Bool {
-  are_valid = characters.all(character => character.is_valid())
+pub spec fn History.is_right_refusal(
+  self,
+  problem: Problem,
+  column: Int,
+  characters: [Character],
+) -> Bool {
+  are_good = @current.are_good(column, characters)
   match problem {
     :bad_position => column < 0
-    :bad_character => not are_valid
-    :line_too_long => column >= 0 and are_valid
+    :bad_character => not are_good
+    :line_too_long => column >= 0 and are_good
     else => false
   }
 }
@@ -147,7 +159,7 @@ pub spec fn is_right_refusal(problem: Problem, column: Int, characters: [Charact
 pub fn History.overwrite(edit self, column: Int, characters: [Character]) -> Int fails Problem {
   proved require @is_within_limits()
   claim succeeds == @accepts(column, characters)
-  claim if fails problem { is_right_refusal(problem, column, characters) }
+  claim if fails problem { @is_right_refusal(problem, column, characters) }
   claim if fails { identical(self, old self) }
   claim @is_within_limits() and @continues(old self) and @current_line == old @current_line
   claim @dropped_only_what_it_had_to(old self)
@@ -157,11 +169,11 @@ pub fn History.overwrite(edit self, column: Int, characters: [Character]) -> Int
 
   claim if succeeds {
     result == column + cells_of(characters).size
-      and is_overwritten(@current.cells, old @current.cells, column, cells_of(characters))
+      and @current.is_written(old @current, column, characters)
   }
 
   if column < 0 { fail :bad_position }
-  if not characters.all(character => character.is_valid()) { fail :bad_character }
+  if not @current.can_write(column, characters) { fail :bad_character }
   width = total_width(characters)
   if width > 0 and width > @limits.max_cells - column { fail :line_too_long }
 
@@ -181,9 +193,7 @@ pub fn History.erase_from(edit self, column: Int) fails Problem {
   claim @continues(old self) and @cell_count() <= (old self).cell_count()
   claim @first_line == old @first_line and @current_line == old @current_line
   claim @is_edit_of(old self, @end().column, @end().column)
-  claim if column >= 0 {
-    succeeds and is_erased(@current.cells, old @current.cells, column)
-  }
+  claim if column >= 0 { succeeds and @current.is_erased(old @current, column) }
 
   if column < 0 { fail :bad_position }
   @current.erase_from(min(column, @current.cells.size))
@@ -194,14 +204,10 @@ pub fn History.end_line(edit self) {
   claim @is_within_limits() and @continues(old self) and @current_line == old @current_line + 1
   claim @dropped_only_what_it_had_to(old self)
   claim @cells(@current_line).is_empty()
-  claim if @has_line(old @current_line) {
-    @cells(old @current_line) == (old self).cells(old @current_line)
-  }
+  claim if @has_line(old @current_line) { @line(old @current_line).is_same_as(old @current) }
 
-  // The copy has no spare room, and the current line keeps its memory for the next one.
-  @ended.push_back(copy @current)
   @ended_cells += @current.cells.size
-  @current.erase_from(0)
+  @ended.push_back(@current.finish())
   @current_line += 1
   if @ended.size >= @limits.max_lines { @drop_oldest() }
 }

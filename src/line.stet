@@ -1,11 +1,18 @@
 // One line of text, as a row of cells with no limit on its width.
 
-// A character as the terminal gives it. `code` is its Unicode code point, and `width` is 1 or 2.
-// The library keeps `style` and gives it back, and the terminal decides what its bits mean.
+import ./joined { Joined }
+
+// The most code points that may join one character.
+pub const max_joined = 30
+
+// A code point as the terminal gives it. With a `width` of 1 or 2 it starts a character, and with 0
+// it joins the character before it, and its `style` is ignored. The library keeps a character's
+// `style` and gives it back, and the terminal decides what its bits mean.
 pub data Character { style: u64, code: u32, width: u8 }
 
 // One column of a line. A wide character takes two cells with the same `code` and `style`: the
-// left one has a `width` of 2, and the right one has a `width` of 0.
+// left one has a `width` of 2, and the right one has a `width` of 0. `code` is the character's
+// first code point, and `joined_at` returns any others.
 pub data Cell { style: u64, code: Char, width: u8 }
 
 // Unicode's line breaks: line feed, vertical tab, form feed, carriage return, next line, and the
@@ -23,11 +30,14 @@ pub spec fn is_harmless(code: Int) -> Bool {
 // A control character or a line separator is refused, since it would reach the clipboard as a line
 // break or an escape code. A tab is harmless, and lets a terminal keep tabs in copied text.
 pub fn Character.is_valid(self) -> Bool {
-  claim result == (@width is 1 | 2 and Char.of(@code) is not none and is_harmless(@code))
+  spec is_good_width = @width is 1 | 2 or (@width == 0 and @code != 9)
 
-  if not 1 <= @width <= 2 { return false }
+  claim result == (is_good_width and Char.of(@code) is not none and is_harmless(@code))
+
+  if @width > 2 { return false }
   if @code is 0x20..=0x7e { return true }  // Most output is ASCII.
-  @code is 9 | 0xa0..=0x2027 | 0x202a..=0xd7ff | 0xe000..=0x10ffff
+  if @code == 9 { return @width != 0 }
+  @code is 0xa0..=0x2027 | 0x202a..=0xd7ff | 0xe000..=0x10ffff
 }
 
 // The cells that valid characters take, in order.
@@ -35,8 +45,20 @@ pub spec fn cells_of(characters: [Character]) -> [Cell] {
   characters.flat_map(character => {
     code = Char.of(character.code) else '?'
     left = Cell { style: character.style, code, width: character.width }
-    if left.width == 2 { [left, Cell { ..left, width: 0 }] } else { [left] }
+    match left.width {
+      0 => []
+      2 => [left, Cell { ..left, width: 0 }]
+      else => [left]
+    }
   })
+}
+
+// The code points of width 0 that come after exactly `offset` cells of the characters, in order.
+pub spec fn joining(characters: [Character], offset: Int) -> [Char] {
+  last = characters.last() else return []
+  earlier = characters[..characters.size - 1]
+  is_there = last.width == 0 and cells_of(earlier).size == offset
+  joining(earlier, offset) + if is_there { [Char.of(last.code) else '?'] } else { [] }
 }
 
 // Returns how many cells the characters take.
@@ -66,14 +88,42 @@ pub spec fn is_whole(cells: [Cell]) -> Bool {
   every i in 0..cells.size { is_whole_at(cells, i) }
 }
 
-pub type Line { pub readonly cells: List<Cell> = [] }
+// Says whether a character ends just before `column`, so that a code point written there can join
+// it.
+pub spec fn ends_character(cells: [Cell], column: Int) -> Bool {
+  column > 0 and is_boundary(cells, column)
+}
+
+// A character's joined code points are kept after its last cell.
+pub type Line { pub readonly cells: List<Cell> = [], pub readonly joined: Joined = Joined.new() }
   claim is_whole(@cells)
   claim every cell in @cells { is_harmless(Int(cell.code)) }
+  claim @joined.column_count() <= @cells.size
+  claim every i in 0..@cells.size { may_follow(@cells[i], @joined.after(i)) }
+
+spec fn may_follow(cell: Cell, codes: [Char]) -> Bool {
+  codes.size <= (if cell.width == 2 { 0 } else { max_joined })
+    and every code in codes { is_harmless(Int(code)) }
+}
 
 pub fn Line.new() -> Line {
-  claim result.cells.is_empty()
+  claim result.cells.is_empty() and result.size() == 0
 
   Line {}
+}
+
+// Returns how much of the limit on cells the line uses.
+pub fn Line.size(self) -> Int { @cells.size + @joined.count() }
+
+// Returns the joined code points of the character that has a cell at `column`, if there is one.
+pub fn Line.joined_at(self, column: Int) -> [Char] {
+  @joined.after(if @cells.get(column)?.width == 2 { column + 1 } else { column })
+}
+
+pub spec fn Line.is_same_as(self, other: Line) -> Bool {
+  @cells == other.cells
+    and @size() == other.size()
+    and every i: Int { @joined.after(i) == other.joined.after(i) }
 }
 
 // Returns `column`, or the column before it if it's in the middle of a wide character.
@@ -85,7 +135,16 @@ pub fn start_of_character(cells: [Cell], column: Size) -> Size {
   if column < cells.size and cells[column].width == 0 { column - 1 } else { column }
 }
 
-// The size of the line that a write leaves.
+// Returns `column`, or the column after it if it's in the middle of a wide character, or the end of
+// the cells if it's beyond that.
+pub fn end_of_character(cells: [Cell], column: Int) -> Int {
+  proved require column >= 0
+
+  if column >= cells.size { return cells.size }
+  if cells[column].width == 0 { column + 1 } else { column }
+}
+
+// How many cells a write leaves in the line.
 pub spec fn overwritten_size(before: [Cell], column: Int, written: [Cell]) -> Int {
   if written.is_empty() { before.size } else { max(before.size, column + written.size) }
 }
@@ -108,11 +167,60 @@ spec fn beside(before: [Cell], column: Int, end: Int, i: Int) -> Cell {
   if is_left_over { Cell { style: cell.style, code: ' ', width: 1 } } else { cell }
 }
 
-// Says that `after` is just the characters of `before` that are wholly to the left of `column`.
-pub spec fn is_erased(after: [Cell], before: [Cell], column: Int) -> Bool {
-  is_inside_character = 0 <= column < before.size and before[column].width == 0
-  after.is_prefix_of(before)
-    and after.size == if is_inside_character { column - 1 } else { min(column, before.size) }
+// Says that a write replaces some of the character whose last cell is at `i`.
+spec fn Line.is_replaced(self, column: Int, characters: [Character], i: Int) -> Bool {
+  end = column + cells_of(characters).size
+  column < end and (column <= i < end or (i == end and @cells.get(i)?.width == 0))
+}
+
+// The code points that a write leaves after the cell at `i`. A character that it replaces loses its
+// own, and each of width 0 joins the character that ends where it's written.
+pub spec fn Line.joined_by(self, column: Int, characters: [Character], i: Int) -> [Char] {
+  kept = if @is_replaced(column, characters, i) { [] } else { @joined.after(i) }
+  kept + joining(characters, i + 1 - column)
+}
+
+// Says that this is the line that writing the characters at `column` of `before` leaves.
+pub spec fn Line.is_written(self, before: Line, column: Int, characters: [Character]) -> Bool {
+  is_overwritten(@cells, before.cells, column, cells_of(characters))
+    and every i in 0..@cells.size { @joined.after(i) == before.joined_by(column, characters, i) }
+}
+
+// Says that each code point is valid, that those of width 0 have a character to join, and that no
+// character would get too many of them.
+pub spec fn Line.are_good(self, column: Int, characters: [Character]) -> Bool {
+  characters.all(character => character.is_valid())
+    and (characters.first()?.width != 0 or ends_character(@cells, column))
+    and every i in column - 1..column + cells_of(characters).size {
+      @joined_by(column, characters, i).size <= max_joined
+    }
+}
+
+pub fn Line.can_write(self, column: Int, characters: [Character]) -> Bool {
+  proved require column >= 0
+  claim result == @are_good(column, characters)
+
+  var count = 0  // How many have joined the latest character.
+  if characters.first()?.width == 0 {
+    if not 0 < column <= @cells.size or @cells[column - 1].width == 2 { return false }
+    count = @joined.after(column - 1).size
+  }
+
+  for character in characters {
+    count = if character.width == 0 { count + 1 } else { 0 }
+    if count > max_joined or not character.is_valid() { return false }
+  }
+
+  true
+}
+
+// Says that this is just the characters of `before` that are wholly to the left of `column`.
+pub spec fn Line.is_erased(self, before: Line, column: Int) -> Bool {
+  is_inside_character = 0 <= column < before.cells.size and before.cells[column].width == 0
+  @cells.is_prefix_of(before.cells)
+    and @cells.size
+      == (if is_inside_character { column - 1 } else { min(column, before.cells.size) })
+    and every i in 0..@cells.size { @joined.after(i) == before.joined.after(i) }
 }
 
 fn space(style: u64) -> Cell { Cell { style, code: ' ', width: 1 } }
@@ -121,22 +229,22 @@ fn space(style: u64) -> Cell { Cell { style, code: ' ', width: 1 } }
 // spaces, and if only half of a wide character is replaced, its other half becomes a space.
 pub fn Line.overwrite(edit self, column: Int, characters: [Character]) {
   proved require 0 <= column <= Int.max_value() - total_width(characters)
-  proved require characters.all(character => character.is_valid())
+  proved require @are_good(column, characters)
   spec stop = column + total_width(characters)
 
-  claim is_overwritten(@cells, old @cells, column, cells_of(characters))
-  claim @cells.size
-    == if characters.is_empty() { old @cells.size } else { max(old @cells.size, stop) }
+  claim @is_written(old self, column, characters)
+  claim @cells.size == if stop == column { old @cells.size } else { max(old @cells.size, stop) }
   claim every i in 0..old @cells.size {
-    if characters.is_empty() or i < column - 1 or i > stop { @cells[i] == (old @cells)[i] }
+    if stop == column or i < column - 1 or i > stop { @cells[i] == (old @cells)[i] }
   }
 
-  if characters.is_empty() { return }
-
   end = column + total_width(characters)
-  @cells.grow_to(end, space(0))
-  if @cells[column].width == 0 { @cells[column - 1] = space(@cells[column].style) }
-  if @cells[end - 1].width == 2 { @cells[end] = space(@cells[end].style) }
+  if column < end {
+    @joined.clear(min(column, @cells.size), end_of_character(@cells, end))
+    @cells.grow_to(end, space(0))
+    if @cells[column].width == 0 { @cells[column - 1] = space(@cells[column].style) }
+    if @cells[end - 1].width == 2 { @cells[end] = space(@cells[end].style) }
+  }
 
   var at = column
   for done, character in characters {
@@ -153,6 +261,11 @@ pub fn Line.overwrite(edit self, column: Int, characters: [Character]) {
 
     invariant at == 0 or @cells[at - 1].width != 2
 
+    if character.width == 0 {
+      @joined.add(at - 1, Char(character.code))
+      continue
+    }
+
     cell = Cell { style: character.style, code: Char(character.code), width: character.width }
     @cells[at] = cell
     if cell.width == 2 { @cells[at + 1] = Cell { ..cell, width: 0 } }
@@ -162,9 +275,21 @@ pub fn Line.overwrite(edit self, column: Int, characters: [Character]) {
 
 // Removes every character that has a cell at or after `column`.
 pub fn Line.erase_from(edit self, column: Size) {
-  claim is_erased(@cells, old @cells, column)
+  claim @is_erased(old self, column) and @size() <= (old self).size()
   claim min(column - 1, old @cells.size) <= @cells.size <= min(column, old @cells.size)
   claim @cells == (old @cells)[..@cells.size]
 
-  @cells.truncate(start_of_character(@cells, column))
+  size = start_of_character(@cells, column)
+  @cells.truncate(size)
+  @joined.truncate(size)
+}
+
+// Returns the line with no spare room, and starts again with an empty one that keeps its memory.
+pub fn Line.finish(edit self) -> Line {
+  claim result.is_same_as(old self) and @size() == 0
+
+  @joined.shrink()
+  finished = copy self
+  @erase_from(0)
+  finished
 }

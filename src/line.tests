@@ -1,7 +1,7 @@
-import ./helpers { characters, picture }
+import ./helpers { characters, full_picture, picture }
 
 fn line_of(text: Str, style: u64 = 0) -> Line {
-  require characters(text).all(character => character.is_valid())
+  require Line.new().can_write(0, characters(text))
 
   var line = Line.new()
   line.overwrite(0, characters(text, style))
@@ -11,13 +11,13 @@ fn line_of(text: Str, style: u64 = 0) -> Line {
 fn overwritten(text: Str, column: Size, replacement: Str) -> Text {
   var line = line_of(text)
   line.overwrite(column, characters(replacement))
-  picture(line.cells)
+  full_picture(line)
 }
 
 fn erased(text: Str, column: Size) -> Text {
   var line = line_of(text)
   line.erase_from(column)
-  picture(line.cells)
+  full_picture(line)
 }
 
 test "a wide character takes two cells" {
@@ -67,15 +67,39 @@ test "erasing never leaves half of a wide character" {
 test "only printable code points and tabs are valid" {
   good: u32 = each(9, 0x20, 0x7e, 0xa0, 0x2027, 0x202a, 0xd7ff, 0xe000, 0x10ffff)
   expect Character { style: 0, code: good, width: each(1, 2) }.is_valid()
-  expect not Character { style: 0, code: good, width: each(0, 3) }.is_valid()
+  expect Character { style: 0, code: good, width: 0 }.is_valid() == (good != 9)
+  expect not Character { style: 0, code: good, width: 3 }.is_valid()
 }
 
 test "controls, surrogates and numbers past Unicode are invalid" {
   code: u32 = each(0, 10, 13, 0x1b, 0x7f, 0x85, 0x9f, 0xd800, 0xdfff, 0x110000)
-  expect not Character { style: 0, code, width: 1 }.is_valid()
+  expect not Character { style: 0, code, width: each(0, 1) }.is_valid()
 }
 
 test "every kind of line break is invalid" {
   code: u32 = each(0x0a, 0x0b, 0x0c, 0x0d, 0x85, 0x2028, 0x2029)
-  expect not Character { style: 0, code, width: 1 }.is_valid()
+  expect not Character { style: 0, code, width: each(0, 1) }.is_valid()
+}
+
+test "a code point of width 0 joins the character that ends at its column, and replaces nothing" {
+  expect overwritten("a日b", 1, "\u{301}") == "a\u{301}日>b"
+  expect overwritten("a日\u{301}b", 3, "\u{302}") == "a日>\u{301}\u{302}b"
+  expect overwritten("ab\u{301}c", 1, "\u{302}x\u{303}") == "a\u{302}x\u{303}c"
+  expect overwritten("", 1, "x\u{301}") == " x\u{301}"
+}
+
+test "a character that's overwritten loses its joined code points, even if only half of it is" {
+  text = "a\u{301}日\u{302}b\u{303}"
+  expect overwritten(text, 0, "a") == "a日>\u{302}b\u{303}"
+  expect overwritten(text, 1, "x") == "a\u{301}x b\u{303}"
+  expect overwritten(text, 2, "x") == "a\u{301} xb\u{303}"
+  expect overwritten(text, 0, "本") == "本> b\u{303}"
+  expect erased(text, each(1, 2)) == "a\u{301}"
+}
+
+test "no character gets more than 30, in one write or in several" {
+  line = line_of("a" + "\u{301}".repeat(20) + "b")
+  (column, start, room) = each((1, "", 10), (2, "", 30), (0, "x", 30), (1, "\u{301}x", 30))
+  expect line.can_write(column, characters(start + "\u{301}".repeat(room)))
+  expect not line.can_write(column, characters(start + "\u{301}".repeat(room + 1)))
 }

@@ -4,8 +4,9 @@ pub type Problem =
   | bad_limit
   // The window has fewer than 2 columns, or no rows.
   | bad_size
-  // A character's width isn't 1 or 2, or its code is a control other than tab, U+2028 or U+2029
-  // (which break lines), a surrogate, or above U+10FFFF.
+  // A character's width is over 2, or its code is a control other than tab, U+2028 or U+2029 (which
+  // break lines), a surrogate, or above U+10FFFF. Or its width is 0, and it's a tab, or has no
+  // character to join, or would be the 31st to join one.
   | bad_character
   // A line or a column is negative, or the line hasn't been started yet.
   | bad_position

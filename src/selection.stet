@@ -1,7 +1,9 @@
 // Stretches of the history's text, and what they copy. Nothing here knows where rows wrap.
 
 import ./history { History, Position }
-import ./line { Cell, is_boundary, is_harmless, is_line_break, is_whole, start_of_character }
+import ./line {
+  Cell, end_of_character, is_boundary, is_harmless, is_line_break, is_whole, start_of_character,
+}
 
 // The text from `start` up to `end`, which isn't included.
 pub data Span { start: Position, end: Position }
@@ -60,7 +62,7 @@ pub fn kept_part(history: History, span: Span) -> Span? {
   first_cells = history.cells(first.line)
   last_cells = history.cells(span.end.line)
   start = Position { ..first, column: boundary_before(first_cells, first.column) }
-  end = Position { ..span.end, column: boundary_after(last_cells, span.end.column) }
+  end = Position { ..span.end, column: end_of_character(last_cells, span.end.column) }
   if start < end { Span { start, end } } else { none }
 }
 
@@ -68,13 +70,6 @@ fn boundary_before(cells: [Cell], column: Int) -> Int {
   proved require is_whole(cells) and column >= 0
 
   start_of_character(cells, min(column, cells.size))
-}
-
-fn boundary_after(cells: [Cell], column: Int) -> Int {
-  proved require column >= 0
-
-  if column >= cells.size { return cells.size }
-  if cells[column].width == 0 { column + 1 } else { column }
 }
 
 // The UTF-8 of the characters in some cells, with a wide one just once.

@@ -368,3 +368,18 @@ test "erased code points don't come back with the next character" {
   buffer.print("\ne")
   expect buffer.last_line() == "e"
 }
+
+test "each joined code point counts as a cell for as long as it's kept" {
+  var buffer = Buffer.new(Limits { max_lines: 100, max_cells: 6 }, 10, 5)
+  buffer.print("ab")
+  id = buffer.add_bookmark(0)
+  buffer.print("\ne{acute}e{acute}")
+  expect buffer.start().line == 0
+  buffer.print(acute)
+  expect buffer.start().line == 1 and buffer.bookmark(id) == :gone
+
+  expect buffer.append(characters(acute.repeat(2))) fails :line_too_long
+  _ = buffer.overwrite(0, characters("x"))
+  buffer.print(acute.repeat(2))
+  expect buffer.last_line() == "xe" + acute.repeat(4)
+}

@@ -1,9 +1,7 @@
 // The lines that are kept. Nothing here knows the window's width, so a resize can't change the text
 // or drop any of it.
 
-import ./line {
-  Cell, Character, Line, cells_of, is_harmless, is_whole, overwritten_size, total_width,
-}
+import ./line { Cell, Character, Line, cells_of, is_harmless, is_whole }
 import ./problem { Problem }
 
 // A place in the text, just before a cell. Lines are numbered from 0 and never renumbered, and
@@ -39,8 +37,8 @@ pub fn count_up_to(positions: Deque<Position>, limit: Position) -> Int {
   low
 }
 
-// How much history to keep. Both counts include the current line, and a wide character is two
-// cells.
+// How much history to keep. Both counts include the current line. A wide character is two cells,
+// and each joined code point counts as one more.
 pub data Limits { max_lines: Int, max_cells: Int }
 
 pub type History {
@@ -52,13 +50,13 @@ pub type History {
   current: Line = Line.new(),
 }
   claim 0 <= @first_line and @current_line - @first_line == @ended.size
-  claim @ended_cells == @ended.items().sum(line => line.cells.size)
+  claim @ended_cells == @ended.items().sum(line => line.size())
   claim @limits.max_lines >= 1 and @limits.max_cells >= 1
 
 pub spec fn History.has_line(self, line: Int) -> Bool { @first_line <= line <= @current_line }
 
 pub spec fn History.cell_count(self) -> Int {
-  @ended.items().sum(line => line.cells.size) + @current.cells.size
+  @ended.items().sum(line => line.size()) + @current.size()
 }
 
 pub spec fn History.is_within_limits(self) -> Bool {
@@ -80,7 +78,7 @@ pub spec fn History.dropped_only_what_it_had_to(self, earlier: History) -> Bool 
   last = @first_line - 1
   not earlier.has_line(last)
     or @current_line - last + 1 > @limits.max_lines
-    or @cell_count() + earlier.cells(last).size > @limits.max_cells
+    or @cell_count() + earlier.line(last).size() > @limits.max_cells
 }
 
 // Says that the current line has only changed from column `first` to `last`, or by ending at
@@ -135,7 +133,7 @@ pub fn History.has_reached(self, position: Position) -> Bool {
 pub spec fn History.accepts(self, column: Int, characters: [Character]) -> Bool {
   column >= 0
     and @current.are_good(column, characters)
-    and overwritten_size(@current.cells, column, cells_of(characters)) <= @limits.max_cells
+    and @current.written_size(column, characters) <= @limits.max_cells
 }
 
 // Says that the problem is true of a write that was refused. A terminal may end a line that's too
@@ -174,17 +172,16 @@ pub fn History.overwrite(edit self, column: Int, characters: [Character]) -> Int
 
   if column < 0 { fail :bad_position }
   if not @current.can_write(column, characters) { fail :bad_character }
-  width = total_width(characters)
-  if width > 0 and width > @limits.max_cells - column { fail :line_too_long }
+  if not @current.has_room(column, characters, @limits.max_cells) { fail :line_too_long }
 
-  @current.overwrite(column, characters)
-  while @ended_cells > @limits.max_cells - @current.cells.size {
+  end = @current.overwrite(column, characters)
+  while @ended_cells > @limits.max_cells - @current.size() {
     decreases @ended.size
 
     @drop_oldest()
   }
 
-  column + width
+  end
 }
 
 pub fn History.erase_from(edit self, column: Int) fails Problem {
@@ -206,7 +203,7 @@ pub fn History.end_line(edit self) {
   claim @cells(@current_line).is_empty()
   claim if @has_line(old @current_line) { @line(old @current_line).is_same_as(old @current) }
 
-  @ended_cells += @current.cells.size
+  @ended_cells += @current.size()
   @ended.push_back(@current.finish())
   @current_line += 1
   if @ended.size >= @limits.max_lines { @drop_oldest() }
@@ -216,6 +213,6 @@ fn History.drop_oldest(edit self) {
   proved require @ended.size > 0  // So the panic below is never reached.
 
   oldest = @ended.pop_front() else panic("the current line alone is within the limits")
-  @ended_cells -= oldest.cells.size
+  @ended_cells -= oldest.size()
   @first_line += 1
 }

@@ -45,3 +45,26 @@ test "a refused write changes nothing" {
   expect history.erase_from(-1) fails :bad_position
   expect history.pictures() == ["ab", "cd"]
 }
+
+test "joined code points count in lines that have ended, and erasing them makes room" {
+  var history = history_of("a\u{301}\nb\u{301}\nc\u{301}", max_cells: 6)
+  history.erase_from(0)
+  _ = history.overwrite(0, characters("xy"))
+  expect history.pictures() == ["a", "b", "xy"]
+  _ = history.overwrite(2, characters("z"))
+  _ = history.overwrite(3, characters("w"))
+  expect history.pictures() == ["b", "xyzw"]
+}
+
+test "a write is too long by the line that the whole of it would leave" {
+  var history = history_of("a日\u{301}\u{301}", max_cells: 5)
+  expect history.overwrite(1, characters("\u{301}")) fails :line_too_long
+  expect history.overwrite(1, characters("\u{301}\u{301}x\u{301}")) fails :line_too_long
+  expect history.overwrite(1, characters("\u{301}\u{301}x")) == 2
+}
+
+test "a bad character comes before being too long" {
+  var history = history_of("ab", max_cells: 2)
+  expect history.overwrite(2, characters("\u{301}".repeat(31))) fails :bad_character
+  expect history.overwrite(9, characters("\u{301}x")) fails :bad_character
+}

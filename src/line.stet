@@ -62,7 +62,7 @@ pub spec fn joining(characters: [Character], offset: Int) -> [Char] {
 }
 
 // Returns how many cells the characters take.
-pub fn total_width(characters: [Character]) -> Int {
+fn total_width(characters: [Character]) -> Int {
   claim result >= 0
   claim if characters.all(character => character.is_valid()) { result == cells_of(characters).size }
 
@@ -113,7 +113,11 @@ pub fn Line.new() -> Line {
 }
 
 // Returns how much of the limit on cells the line uses.
-pub fn Line.size(self) -> Int { @cells.size + @joined.count() }
+pub fn Line.size(self) -> Int {
+  claim result == @cells.size + range_list(0, @cells.size).sum(i => @joined.after(i).size)
+
+  @cells.size + @joined.count()
+}
 
 // Returns the joined code points of the character that has a cell at `column`, if there is one.
 pub fn Line.joined_at(self, column: Int) -> [Char] {
@@ -145,7 +149,7 @@ pub fn end_of_character(cells: [Cell], column: Int) -> Int {
 }
 
 // How many cells a write leaves in the line.
-pub spec fn overwritten_size(before: [Cell], column: Int, written: [Cell]) -> Int {
+spec fn overwritten_size(before: [Cell], column: Int, written: [Cell]) -> Int {
   if written.is_empty() { before.size } else { max(before.size, column + written.size) }
 }
 
@@ -167,17 +171,18 @@ spec fn beside(before: [Cell], column: Int, end: Int, i: Int) -> Cell {
   if is_left_over { Cell { style: cell.style, code: ' ', width: 1 } } else { cell }
 }
 
-// Says that a write replaces some of the character whose last cell is at `i`.
-spec fn Line.is_replaced(self, column: Int, characters: [Character], i: Int) -> Bool {
+// The code points after the cell at `i` that a write keeps. A character loses them if either of its
+// cells is replaced.
+spec fn Line.kept_by(self, column: Int, characters: [Character], i: Int) -> [Char] {
   end = column + cells_of(characters).size
-  column < end and (column <= i < end or (i == end and @cells.get(i)?.width == 0))
+  is_replaced = column < end and (column <= i < end or (i == end and @cells.get(i)?.width == 0))
+  if is_replaced { [] } else { @joined.after(i) }
 }
 
-// The code points that a write leaves after the cell at `i`. A character that it replaces loses its
-// own, and each of width 0 joins the character that ends where it's written.
+// The code points that a write leaves after the cell at `i`. Each of width 0 joins the character
+// that ends where it's written.
 pub spec fn Line.joined_by(self, column: Int, characters: [Character], i: Int) -> [Char] {
-  kept = if @is_replaced(column, characters, i) { [] } else { @joined.after(i) }
-  kept + joining(characters, i + 1 - column)
+  @kept_by(column, characters, i) + joining(characters, i + 1 - column)
 }
 
 // Says that this is the line that writing the characters at `column` of `before` leaves.
@@ -214,6 +219,32 @@ pub fn Line.can_write(self, column: Int, characters: [Character]) -> Bool {
   true
 }
 
+// The size of the line that a write leaves: its cells, the joined code points that it keeps, and
+// those that it gains.
+pub spec fn Line.written_size(self, column: Int, characters: [Character]) -> Int {
+  kept = range_list(0, @cells.size).sum(i => @kept_by(column, characters, i).size)
+  overwritten_size(@cells, column, cells_of(characters))
+    + kept
+    + characters.count(character => character.width == 0)
+}
+
+// Returns whether the line that a write leaves would be within the limit.
+pub fn Line.has_room(self, column: Int, characters: [Character], limit: Int) -> Bool {
+  proved require column >= 0 and @are_good(column, characters) and @size() <= limit
+  claim result == (@written_size(column, characters) <= limit)
+
+  width = total_width(characters)
+  if width > 0 and width > limit - column { return false }
+
+  var kept = @joined.count(), cell_count = @cells.size
+  if width > 0 {
+    kept -= @joined.count_in(min(column, @cells.size), end_of_character(@cells, column + width))
+    cell_count = max(cell_count, column + width)
+  }
+
+  characters.count(character => character.width == 0) <= limit - cell_count - kept
+}
+
 // Says that this is just the characters of `before` that are wholly to the left of `column`.
 pub spec fn Line.is_erased(self, before: Line, column: Int) -> Bool {
   is_inside_character = 0 <= column < before.cells.size and before.cells[column].width == 0
@@ -226,13 +257,15 @@ pub spec fn Line.is_erased(self, before: Line, column: Int) -> Bool {
 fn space(style: u64) -> Cell { Cell { style, code: ' ', width: 1 } }
 
 // Replaces the cells from `column` on with the characters. A gap before `column` is filled with
-// spaces, and if only half of a wide character is replaced, its other half becomes a space.
-pub fn Line.overwrite(edit self, column: Int, characters: [Character]) {
+// spaces, and if only half of a wide character is replaced, its other half becomes a space. Returns
+// the column after them.
+pub fn Line.overwrite(edit self, column: Int, characters: [Character]) -> ignorable Int {
   proved require 0 <= column <= Int.max_value() - total_width(characters)
   proved require @are_good(column, characters)
   spec stop = column + total_width(characters)
 
-  claim @is_written(old self, column, characters)
+  claim result == stop and @is_written(old self, column, characters)
+  claim @size() == (old self).written_size(column, characters)
   claim @cells.size == if stop == column { old @cells.size } else { max(old @cells.size, stop) }
   claim every i in 0..old @cells.size {
     if stop == column or i < column - 1 or i > stop { @cells[i] == (old @cells)[i] }
@@ -271,6 +304,8 @@ pub fn Line.overwrite(edit self, column: Int, characters: [Character]) {
     if cell.width == 2 { @cells[at + 1] = Cell { ..cell, width: 0 } }
     at += cell.width
   }
+
+  end
 }
 
 // Removes every character that has a cell at or after `column`.

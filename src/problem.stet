@@ -12,5 +12,6 @@ pub type Problem =
   | bad_position
   // A search's query isn't UTF-8.
   | bad_query
-  // The current line alone would have more cells than the whole history may.
+  // The current line alone would have more cells than the whole history may, with each joined
+  // code point counted as one.
   | line_too_long

@@ -533,8 +533,8 @@ pub proof fn output_leaves_selection_alone(earlier: Buffer, later: Buffer, posit
   claim covers(later.selection(), position) == covers(earlier.selection(), position)
 }
 
-// Returns the selected text in UTF-8, with a line feed wherever a line ended. It's empty if nothing
-// is selected.
+// Returns the selected text in UTF-8, with all of each character's code points, and a line feed
+// wherever a line ended. It's empty if nothing is selected.
 export fn Buffer.selected_text(self) -> Text {
   // **No added breaks.**
   claim if @selection() is some(span) {

@@ -329,13 +329,17 @@ fn Buffer.last_line(self) -> Text { full_picture(@history.line(@end().line)) }
 test "a code point that joins later takes no column, and its style is ignored" {
   var buffer = buffer_of("", 4, 5)
   buffer.append(characters("cafe", 1))
+  buffer.select(at(0, 3), at(0, 4))
   buffer.append(characters(acute, 2))
   expect buffer.row_count() == 1
   expect (try buffer.visible_row(0)).cells[3] == Cell { style: 1, code: 'e', width: 1 }
   expect buffer.joined_at(at(0, 3)) == ['\u{301}']
+  expect buffer.selected_text() == "e{acute}"
 
   expect buffer.overwrite(2, characters("\u{307}")) == 2
   expect buffer.last_line() == "ca\u{307}fe{acute}"
+  _ = buffer.overwrite(3, characters("e"))
+  expect buffer.selected_text() == "e"
 }
 
 test "joined code points can be read at either cell of any character that's kept" {
@@ -382,4 +386,46 @@ test "each joined code point counts as a cell for as long as it's kept" {
   _ = buffer.overwrite(0, characters("x"))
   buffer.print(acute.repeat(2))
   expect buffer.last_line() == "xe" + acute.repeat(4)
+}
+
+// The window's rows, as a terminal would draw them.
+fn Buffer.drawn(self) -> List<Text> {
+  var rows = List<Text>()
+  while @visible_row(rows.size) is some(row) {
+    var text = ""
+    for index, cell in row.cells {
+      if cell.width == 0 { continue }
+      text.push_char(cell.code)
+      for code in @joined_at(at(row.start.line, row.start.column + index)) { text.push_char(code) }
+    }
+
+    rows.push(text)
+  }
+
+  rows
+}
+
+test "Thai wraps by its columns, and is copied with all of its code points" {
+  var buffer = buffer_of("สวัสดีครับ", 10, 5)
+  expect buffer.end() == at(0, 7)
+  buffer.select(at(0, 0), at(0, 7))
+  buffer.resize(2, 5)
+  expect buffer.drawn() == ["สวั", "สดี", "ครั", "บ"]
+  expect buffer.selected_text() == "สวัสดีครับ"
+  buffer.select(at(0, 1), at(0, 2))
+  expect buffer.selected_text() == "\u{e27}\u{e31}"
+}
+
+const technologist = "\u{1f469}\u{200d}\u{1f4bb}"
+
+test "a joined emoji is wrapped, selected and overwritten as one character" {
+  var buffer = buffer_of("ab{technologist}c", 10, 5)
+  buffer.resize(3, 5)
+  expect buffer.drawn() == ["ab", "{technologist}c"]
+  column = each(2, 3)
+  buffer.select(at(0, column), at(0, column + 1))
+  expect buffer.selected_text() == technologist
+
+  _ = buffer.overwrite(3, characters("x"))
+  expect buffer.last_line() == "ab xc"
 }

@@ -124,6 +124,20 @@ pub fn Line.joined_at(self, column: Int) -> [Char] {
   @joined.after(if @cells.get(column)?.width == 2 { column + 1 } else { column })
 }
 
+// The code points in the cells from `start` up to `end`, in order, with a wide character's just
+// once.
+pub spec fn Line.code_points(self, start: Int, end: Int) -> [Char] {
+  decreases end - start
+
+  if end <= start { return [] }
+  @code_points(start, end - 1) + @code_points_at(end - 1)
+}
+
+pub spec fn Line.code_points_at(self, column: Int) -> [Char] {
+  cell = @cells.get(column) else return []
+  (if cell.width == 0 { [] } else { [cell.code] }) + @joined.after(column)
+}
+
 pub spec fn Line.is_same_as(self, other: Line) -> Bool {
   @cells == other.cells
     and @size() == other.size()

@@ -2,7 +2,8 @@
 
 import ./history { History, Position }
 import ./line {
-  Cell, end_of_character, is_boundary, is_harmless, is_line_break, is_whole, start_of_character,
+  Cell, Line, end_of_character, is_boundary, is_harmless, is_line_break, is_whole,
+  start_of_character,
 }
 
 // The text from `start` up to `end`, which isn't included.
@@ -72,10 +73,7 @@ fn boundary_before(cells: [Cell], column: Int) -> Int {
   start_of_character(cells, min(column, cells.size))
 }
 
-// The UTF-8 of the characters in some cells, with a wide one just once.
-spec fn utf8_of(cells: [Cell]) -> [u8] {
-  cells.flat_map(cell => if cell.width == 0 { [] } else { "{cell.code}".bytes })
-}
+spec fn utf8_of(codes: [Char]) -> [u8] { codes.flat_map(code => "{code}".bytes) }
 
 // The text from `start` to the beginning of `line`, with a line feed after each line.
 spec fn text_up_to(history: History, start: Position, line: Int) -> [u8] {
@@ -83,8 +81,9 @@ spec fn text_up_to(history: History, start: Position, line: Int) -> [u8] {
   decreases line - start.line
 
   if line <= start.line { return [] }
+  last = history.line(line - 1)
   text_up_to(history, start, line - 1)
-    + utf8_of(history.cells(line - 1)[first_column(start, line - 1)..])
+    + utf8_of(last.code_points(first_column(start, line - 1), last.cells.size))
     + ['\n']
 }
 
@@ -96,7 +95,8 @@ spec fn first_column(start: Position, line: Int) -> Int {
 pub spec fn spanned_text(history: History, span: Span) -> [u8] {
   require is_kept(history, span)
 
-  last = history.cells(span.end.line)[first_column(span.start, span.end.line)..span.end.column]
+  column = first_column(span.start, span.end.line)
+  last = history.line(span.end.line).code_points(column, span.end.column)
   text_up_to(history, span.start, span.end.line) + utf8_of(last)
 }
 
@@ -121,29 +121,46 @@ pub fn text_of(history: History, span: Span) -> Text {
     invariant text.bytes == text_up_to(history, span.start, line)
     invariant is_plain(text) and break_count(text) == line - span.start.line
 
-    add_cells(edit text, history.cells(line)[column..])
+    add_cells(edit text, history.line(line), column, history.cells(line).size)
     text.push('\n')
     column = 0
   }
 
-  add_cells(edit text, history.cells(span.end.line)[column..span.end.column])
+  add_cells(edit text, history.line(span.end.line), column, span.end.column)
   text
 }
 
-fn add_cells(edit text: Text, cells: [Cell]) {
-  proved require every cell in cells { is_harmless(Int(cell.code)) }
-  claim text.bytes == (old text).bytes + utf8_of(cells)
-  claim text.bytes.count_of('\n') == (old text).bytes.count_of('\n')
-  claim if is_plain(old text) { is_plain(text) }
-  claim break_count(text) == break_count(old text)
+fn add_cells(edit text: Text, line: Line, start: Int, end: Int) {
+  proved require 0 <= start <= end <= line.cells.size
+  claim is_added(text, old text, line.code_points(start, end))
 
-  for done, cell in cells {
-    invariant text.bytes == (old text).bytes + utf8_of(cells[..done])
-    invariant if is_plain(old text) { is_plain(text) }
-    invariant break_count(text) == break_count(old text)
+  for column in start..end {
+    invariant is_added(text, old text, line.code_points(start, column))
 
+    cell = line.cells[column]
     if cell.width != 0 { text.push_char(cell.code) }
+    add_codes(edit text, line.joined.after(column))
   }
+}
+
+inline fn add_codes(edit text: Text, codes: [Char]) {
+  proved require every code in codes { is_harmless(Int(code)) }
+  claim is_added(text, old text, codes)
+
+  for done, code in codes {
+    invariant is_added(text, old text, codes[..done])
+
+    text.push_char(code)
+  }
+}
+
+// Says that `text` is `before` and then the code points, and that those brought no break or
+// control.
+spec fn is_added(text: Str, before: Str, codes: [Char]) -> Bool {
+  text.bytes == before.bytes + utf8_of(codes)
+    and text.bytes.count_of('\n') == before.bytes.count_of('\n')
+    and (if is_plain(before) { is_plain(text) })
+    and break_count(text) == break_count(before)
 }
 
 // Returns which of a row's cells are in the span, as the first and the one after the last.

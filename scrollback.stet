@@ -607,7 +607,8 @@ export fn Buffer.bookmark_after(self, line: Int) -> Int? {
 
 // Returns where a UTF-8 query is found in the lines from `first_line` to `last_line`, in order.
 // Pass 0 and the largest integer to search everything. A hit may span rows but not lines, and hits
-// don't overlap. An empty query has none.
+// don't overlap. An empty query has none. A hit is whole characters whose code points, joined ones
+// included, are exactly the query's. Nothing is composed or decomposed.
 export fn Buffer.search(
   self,
   query: [u8],

@@ -6,13 +6,13 @@ part proofs/search
 import unicode
 
 import ./history { History, Position }
-import ./line { Cell, is_boundary, is_whole, start_of_character }
+import ./line { Line, is_boundary }
 import ./selection { Span, is_kept }
 
 // Whether a search tells capital letters from small ones.
 pub type Matching = exact | ignore_case
 
-// What's compared in place of a character. Case is ignored by Unicode's simple case folding.
+// What's compared in place of a code point. Case is ignored by Unicode's simple case folding.
 spec fn compared(char: Char, matching: Matching) -> Char {
   if matching is :exact { char } else { unicode.fold_char(char) }
 }
@@ -21,15 +21,16 @@ pub spec fn keys_of_query(query: Str, matching: Matching) -> [Char] {
   query.char_list().map(char => compared(char, matching))
 }
 
-spec fn keys_of_cells(cells: [Cell], matching: Matching) -> [Char] {
-  cells.filter(cell => cell.width != 0).map(cell => compared(cell.code, matching))
+spec fn keys_of_cells(line: Line, start: Int, end: Int, matching: Matching) -> [Char] {
+  line.code_points(start, end).map(code => compared(code, matching))
 }
 
-// Says that the span is whole characters from one line, and that they're the query's `keys`.
+// Says that the span is whole characters from one line, and that their code points are the query's
+// `keys`.
 pub spec fn is_match(history: History, span: Span, keys: [Char], matching: Matching) -> Bool {
   is_kept(history, span)
     and span.start.line == span.end.line
-    and keys_of_cells(history.cells(span.start.line)[span.start.column..span.end.column], matching)
+    and keys_of_cells(history.line(span.start.line), span.start.column, span.end.column, matching)
       == keys
 }
 
@@ -67,8 +68,6 @@ spec fn are_fallbacks(fallbacks: [Size], chars: [Char]) -> Bool {
 spec fn always_fall_back(fallbacks: [Size]) -> Bool {
   every i, size in fallbacks { size <= i }
 }
-
-spec fn character_count(cells: [Cell]) -> Int { cells.count(cell => cell.width != 0) }
 
 // Returns the hits in the lines from `first_line` to `last_line`.
 pub fn find_all(
@@ -126,19 +125,19 @@ fn Pattern.new(query: Str, matching: Matching) -> Pattern {
   Pattern { matching, chars, fallbacks }
 }
 
-// Returns how many of `chars` match after one more character, given how many did before it.
+// Returns how many of `chars` match after one more code point, given how many did before it.
 inline fn advance(chars: [Char], fallbacks: [Size], matched: Size, next: Char) -> Size {
-  proved require matched < chars.size and matched <= fallbacks.size and always_fall_back(fallbacks)
+  proved require chars.size > 0 and matched <= fallbacks.size and always_fall_back(fallbacks)
   proved require are_fallbacks(fallbacks, chars)
   claim result <= matched + 1
   claim is_longest_overlap(chars[..matched] + [next], chars, result)
 
   spec text = chars[..matched]
   var count = matched
-  while count > 0 and chars[count] != next {
+  while count > 0 and (count == chars.size or chars[count] != next) {
     // No overlap that's longer than `count` goes on with `next`.
     invariant count <= matched and overlaps(text, chars, count)
-    invariant every more in count + 1..matched + 1 {
+    invariant every more in count + 1..min(matched + 1, chars.size) {
       not (overlaps(text, chars, more) and chars[more] == next)
     }
 
@@ -169,85 +168,52 @@ fn Pattern.find_in(self, history: History, line: Int, edit hits: List<Span>) {
     }
   }
 
-  cells = history.cells(line)
+  text = history.line(line)
   var matched: Size = 0
-  spec var from = 0  // The search starts again here, after the last hit's last character starts.
-  for column, cell in cells {
-    invariant matched < @chars.size and matched <= character_count(cells[..column])
-    invariant is_longest_overlap(keys_of_cells(cells[from..column], @matching), @chars, matched)
-    invariant every i in old hits.size..hits.size {
-      is_match(history, hits[i], @chars, @matching) and hits[i].start.line == line
+
+  // No match that's still to come starts before `start`, and `count` code points have been read
+  // since there. It only moves forward, so near matches can't make the search slow.
+  var start = 0, count = 0
+  for column, cell in text.cells {
+    if cell.width != 0 {
+      matched = advance(@chars, @fallbacks, matched, key_of(cell.code, @matching))
+      count += 1
     }
 
-    // The last hit ends at `from`, or just after it if its last character is wide.
-    invariant if hits.size > old hits.size {
-      hits[hits.size - 1].end.column == from
-        or (hits[hits.size - 1].end.column == from + 1
-          and from < cells.size
-          and cells[from].width == 0)
+    for code in text.joined.after(column) {
+      matched = advance(@chars, @fallbacks, matched, key_of(code, @matching))
+      count += 1
     }
 
-    // Any match that isn't found yet is still to come.
-    invariant every span: Span {
-      if is_match(history, span, @chars, @matching) and span.start.line == line {
-        is_found(hits, span.start) or (from <= span.start.column and column < span.end.column)
-      }
-    }
+    // A hit has to end where a character does, and start where one does.
+    if matched < @chars.size or cell.width == 2 { continue }
 
-    proof keys_of_one_more(cells, from, column, @matching)
-    prove every span: Span {
-      if is_match(history, span, @chars, @matching)
-          and span.start.line == line
-          and from <= span.start.column
-          and span.end.column == column + 1 {
-        overlaps(keys_of_cells(cells[from..column + 1], @matching), @chars, @chars.size)
-      }
-    } by {
-      keys_join(cells, from, span.start.column, column + 1, @matching)
-    }
+    end = column + 1
+    (start, count) = skip_characters(text, start, end, count, @chars.size)
+    if count < @chars.size { continue }
 
-    if cell.width == 0 { continue }
-
-    spec text = keys_of_cells(cells[from..column], @matching)
-    spec before = matched
-    matched = advance(@chars, @fallbacks, matched, key_of(cell.code, @matching))
-    proof overlap_goes_on(text, @chars, before, compared(cell.code, @matching), matched)
-    if matched < @chars.size { continue }
-
-    start = Position { line, column: step_back(cells, column, matched - 1) }
-    proof overlap_is_match(cells, from, start.column, column, @chars, @matching)
-    prove every span: Span {
-      if is_match(history, span, @chars, @matching)
-          and span.start.line == line
-          and column < span.end.column {
-        start.column <= span.start.column
-      }
-    } by {
-      no_earlier_start(cells, span.start.column, span.end.column, start.column, column, @matching)
-    }
-
-    hits.push(Span { start, end: Position { line, column: column + cell.width } })
-    matched = 0
-    spec from = column + 1
+    hits.push(Span { start: Position { line, column: start }, end: Position { line, column: end } })
+    (matched, start, count) = (0, end, 0)
   }
 }
 
-// Returns the column that's `count` characters before `column`.
-fn step_back(cells: [Cell], column: Size, count: Int) -> Size {
-  proved require is_whole(cells)
-    and column <= cells.size
-    and count <= character_count(cells[..column])
-  proved require count >= 0 and is_boundary(cells, column)
-  claim result <= column
-    and is_boundary(cells, result)
-    and character_count(cells[result..column]) == count
-
-  var at = column
-  for done in 0..count {
-    invariant is_boundary(cells, at) and character_count(cells[at..column]) == done
-
-    at = start_of_character(cells, at - 1)
+// There are `count` code points from `start` up to `end`. This skips characters until at most
+// `wanted` are left, and returns the new start and count.
+fn skip_characters(line: Line, start: Int, end: Int, count: Int, wanted: Size) -> (Int, Int) {
+  proved require 0 <= start <= end and is_boundary(line.cells, end)
+  proved require count == line.code_points(start, end).size
+  claim start <= result.0 <= end and is_boundary(line.cells, result.0)
+  claim result.1 == line.code_points(result.0, end).size and result.1 <= wanted
+  claim every skipped in start..result.0 {
+    if is_boundary(line.cells, skipped) { line.code_points(skipped, end).size > wanted }
   }
 
-  at
+  var left = count
+  for column in start..end {
+    is_start = line.cells[column].width != 0
+    if is_start and left <= wanted { return (column, left) }
+    left -= Int(is_start) + line.joined.after(column).size
+  }
+
+  (end, 0)
 }

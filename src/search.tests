@@ -1,4 +1,5 @@
 import ./helpers { history_of }
+import ./line { Character }
 
 // Returns each hit's line, start and end.
 fn found(text: Str, query: Str, matching: Matching = :exact) -> List<(Int, Int, Int)> {
@@ -61,5 +62,65 @@ test "every short query finds what a plain search does, in every short line" {
       text = word(8, text_bits)
       expect found(text, query) == found_plainly(text.char_list(), query.char_list())
     }
+  }
+}
+
+test "a hit is whole characters, and nothing is composed or decomposed" {
+  text = "e\u{301}e\u{301}e"
+  expect found(text, "e") == [(0, 2, 3)]
+  expect found(text, "e\u{301}") == [(0, 0, 1), (0, 1, 2)]
+  expect found(text, "E\u{301}", :ignore_case) == [(0, 0, 1), (0, 1, 2)]
+  expect found(text, "e\u{301}e") == [(0, 1, 3)]
+  expect found(text, each("\u{301}", "\u{e9}")) == []
+}
+
+test "a joined emoji is found whole, and not by its parts" {
+  text = "ab\u{1f469}\u{200d}\u{1f4bb}c"
+  expect found(text, "\u{1f469}\u{200d}\u{1f4bb}") == [(0, 2, 4)]
+  expect found(text, each("\u{1f469}", "\u{1f4bb}")) == []
+}
+
+test "ignoring case folds joined code points too" {
+  expect found("α\u{345}", "ΑΙ", :ignore_case) == [(0, 0, 1)]
+  expect found("α\u{345}", "αι") == []
+}
+
+// Each digit in base 6 is `a` or `b`, at a width of 0, 1 or 2. So the same code point can start one
+// character and join another.
+fn mixed(size: Int, digits: Int) -> List<Character> {
+  List.filled_by(size, i => {
+    digit = digits / 6.pow(i) % 6
+    Character { style: 0, code: u32(97 + digit % 2), width: u8(digit / 2) }
+  })
+}
+
+// The plain version tries each run of code points that has no part of a character outside it.
+fn found_plainly_in(text: [Character], query: [u8]) -> List<(Int, Int)> {
+  var hits = List<(Int, Int)>(), at = 0
+  while at + query.size <= text.size {
+    end = at + query.size
+    is_whole = text[at].width != 0 and text.get(end)?.width != 0
+    if is_whole and text[at..end].map(each => u8(each.code)) == query {
+      hits.push((text[..at].sum(each => Int(each.width)), text[..end].sum(each => Int(each.width))))
+      at = end
+    } else {
+      at += 1
+    }
+  }
+
+  hits
+}
+
+test "a near match hides no hit, in any short line" {
+  set_time_limit(120s)
+  query = each("a", "aa", "ab", "aaa", "aab", "aba", "abab")
+  for digits in 0..6.pow(6) {
+    text = mixed(6, digits)
+    if text[0].width == 0 { continue }
+
+    var history = history_of("")
+    _ = history.overwrite(0, text)
+    hits = find_all(history, query, :exact, 0, 0)
+    expect hits.map(hit => (hit.start.column, hit.end.column)) == found_plainly_in(text, query)
   }
 }

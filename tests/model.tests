@@ -1,28 +1,34 @@
 // A slow, plain scrollback, written from the spec and NOTES.md. It keeps characters and not cells,
 // never forgets a line, and wraps everything afresh whenever it's asked.
 
-import scrollback { Character, Limits, Position }
+import scrollback { Character, Limits, Position, Problem }
 
-pub data PlainRow { start: Position, characters: List<Character> }
+// A whole character, with all of its code points.
+pub data Glyph { style: u64, codes: List<Char>, width: u8 }
+
+pub data PlainRow { start: Position, characters: List<Glyph> }
 
 pub data Model {
   limits: Limits,
   width: Int,
   height: Int,
-  lines: List<List<Character>> = [[]],
+  lines: List<List<Glyph>> = [[]],
   oldest: Int = 0,
   bookmarks: List<Position> = [],
   selection: (Position, Position)? = none,
   reading: Position? = none,
 }
 
-pub fn cells_in(characters: [Character]) -> Int { characters.sum(each => Int(each.width)) }
+pub fn cells_in(characters: [Glyph]) -> Int { characters.sum(each => Int(each.width)) }
 
-fn space(style: u64) -> Character { Character { style, code: 32, width: 1 } }
+// What a line counts toward the limit on cells.
+fn cost_of(line: [Glyph]) -> Int { cells_in(line) + line.sum(each => each.codes.size - 1) }
+
+fn space(style: u64) -> Glyph { Glyph { style, codes: [' '], width: 1 } }
 
 // Returns what's left of a line if only the columns from `low` up to `high` are kept.
-fn cut_out(line: [Character], low: Int, high: Int) -> List<Character> {
-  var kept = List<Character>(), column = 0
+fn cut_out(line: [Glyph], low: Int, high: Int) -> List<Glyph> {
+  var kept = List<Glyph>(), column = 0
   for character in line {
     inside = min(column + character.width, high) - max(column, low)
     if inside == character.width {
@@ -41,24 +47,50 @@ pub fn Model.current(self) -> Int { @lines.size - 1 }
 
 fn Model.drop_until_within_limits(edit self) {
   while @lines.size - @oldest > @limits.max_lines
-      or @lines[@oldest..].sum(line => cells_in(line)) > @limits.max_cells {
+      or @lines[@oldest..].sum(line => cost_of(line)) > @limits.max_cells {
     @oldest += 1
   }
 }
 
-// Returns false if the write is refused.
-pub fn Model.overwrite(edit self, column: Int, characters: [Character]) -> Bool {
-  if characters.is_empty() { return true }
+// Returns the index of the character that ends at `column`.
+fn ending_at(line: [Glyph], column: Int) -> Int? {
+  var end = 0
+  for index, character in line {
+    end += character.width
+    if end == column { return index }
+  }
 
-  end = column + cells_in(characters)
-  var line = copy @lines[@current()]
-  while cells_in(line) < end { line.push(space(0)) }
-  line = cut_out(line, 0, column) + characters + cut_out(line, end, cells_in(line))
-  if cells_in(line) > @limits.max_cells { return false }
+  none
+}
+
+// Writes one code point at a time, and returns the problem if the write is refused.
+pub fn Model.overwrite(edit self, column: Int, characters: [Character]) -> Problem? {
+  var line = copy @lines[@current()], at = column
+  for character in characters {
+    code = Char(character.code)
+    if character.width == 0 {
+      index = ending_at(line, at) else return :bad_character
+      line[index].codes.push(code)
+      if line[index].codes.size > 1 + 30 { return :bad_character }
+    } else {
+      end = at + character.width
+      glyph = Glyph { style: character.style, codes: [code], width: character.width }
+      while cells_in(line) < at { line.push(space(0)) }
+      if cells_in(line) == at {
+        line.push(glyph)
+      } else {
+        line = cut_out(line, 0, at) + [glyph] + cut_out(line, end, cells_in(line))
+      }
+
+      at = end
+    }
+  }
+
+  if cost_of(line) > @limits.max_cells { return :line_too_long }
 
   @lines[@current()] = line
   @drop_until_within_limits()
-  true
+  none
 }
 
 pub fn Model.erase_from(edit self, column: Int) {
@@ -119,7 +151,7 @@ pub fn Model.add_bookmark(edit self, column: Int) -> Int {
 }
 
 // A character or a line's ending, and the positions on each side of it.
-pub data Piece { start: Position, end: Position, char: Char }
+pub data Piece { start: Position, end: Position, codes: List<Char> }
 
 // Returns the pieces of the history that the selection touches.
 pub fn Model.selected_pieces(self) -> List<Piece> {
@@ -129,15 +161,13 @@ pub fn Model.selected_pieces(self) -> List<Piece> {
     var start = Position { line, column: 0 }
     for character in @lines[line] {
       end = Position { line, column: start.column + character.width }
-      if low < end and start < high {
-        pieces.push(Piece { start, end, char: Char(character.code) })
-      }
+      if low < end and start < high { pieces.push(Piece { start, end, codes: character.codes }) }
 
       start = end
     }
 
     end = Position { line: line + 1, column: 0 }
-    if low.line <= line < high.line { pieces.push(Piece { start, end, char: '\n' }) }
+    if low.line <= line < high.line { pieces.push(Piece { start, end, codes: ['\n'] }) }
   }
 
   pieces

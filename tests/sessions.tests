@@ -3,13 +3,14 @@
 import random
 import scrollback { Buffer, Cell, Character, Limits, Place, Position, Row }
 
-import ./model { Model, Piece, cells_in }
+import ./model { Glyph, Model, Piece, cells_in }
 
 type Small = Int where 0 <= it <= 12
 
 type Step =
   | append(List<Small>)
   | overwrite(Small, List<Small>)
+  | join(Small, Small)
   | erase_from(Small)
   | end_line
   | resize(Small, Small)
@@ -18,15 +19,15 @@ type Step =
   | select(Small, Small, Small, Small)
   | add_bookmark(Small)
 
-// Odd numbers give wide characters, and each number has its own code, and a style that uses the
-// high bits too.
+// The numbers from 10 on have width 0, and the other odd ones are wide. Each number has its own
+// code, and a style that uses the high bits too.
 fn characters_of(numbers: [Small], scale: Int) -> List<Character> {
   List.filled_by(numbers.size * scale, i => {
     n = numbers[i % numbers.size]
     Character {
       style: u64(n + 1) * 0x1111_1111_1111_1111,
       code: u32(97 + n * 700),
-      width: u8(1 + n % 2),
+      width: if n >= 10 { 0 } else { u8(1 + n % 2) },
     }
   })
 }
@@ -37,18 +38,18 @@ fn position_of(model: Model, back: Small, column: Small, scale: Int) -> Position
 }
 
 fn write(edit buffer: Buffer, edit model: Model, column: Int, characters: [Character]) {
-  if model.overwrite(column, characters) {
-    expect buffer.overwrite(column, characters) == column + cells_in(characters)
+  if model.overwrite(column, characters) is some(problem) {
+    expect buffer.overwrite(column, characters) fails problem
   } else {
-    expect buffer.overwrite(column, characters) fails :line_too_long
+    expect buffer.overwrite(column, characters) == column + characters.sum(each => Int(each.width))
   }
 }
 
 fn append(edit buffer: Buffer, edit model: Model, characters: [Character]) {
-  if model.overwrite(cells_in(model.lines[model.current()]), characters) {
-    buffer.append(characters)
+  if model.overwrite(cells_in(model.lines[model.current()]), characters) is some(problem) {
+    expect buffer.append(characters) fails problem
   } else {
-    expect buffer.append(characters) fails :line_too_long
+    buffer.append(characters)
   }
 }
 
@@ -58,6 +59,9 @@ fn take_step(edit buffer: Buffer, edit model: Model, step: Step, scale: Int) {
     :append(numbers) => append(edit buffer, edit model, characters_of(numbers, scale))
     :overwrite(column, numbers) => {
       write(edit buffer, edit model, column * scale, characters_of(numbers, scale))
+    }
+    :join(column, count) => {
+      write(edit buffer, edit model, column * scale, characters_of([10, 11, 12], count))
     }
     :erase_from(column) => {
       buffer.erase_from(column * scale)
@@ -91,9 +95,9 @@ fn take_step(edit buffer: Buffer, edit model: Model, step: Step, scale: Int) {
   }
 }
 
-fn cells_of(characters: [Character]) -> List<Cell> {
+fn cells_of(characters: [Glyph]) -> List<Cell> {
   characters.flat_map(character => {
-    left = Cell { style: character.style, code: Char(character.code), width: character.width }
+    left = Cell { style: character.style, code: character.codes[0], width: character.width }
     List.filled_by(character.width, half => if half == 0 {
       left
     } else {
@@ -138,6 +142,14 @@ fn compare_history(buffer: Buffer, model: Model) {
   expect buffer.start().line == model.oldest and buffer.end().line == model.current()
   for line in model.oldest..=model.current() {
     expect (buffer.line_cells(line) else panic("a line is missing")) == cells_of(model.lines[line])
+
+    var column = 0
+    for character in model.lines[line] {
+      for _ in 0..character.width {
+        expect buffer.joined_at(Position { line, column }) == character.codes[1..]
+        column += 1
+      }
+    }
   }
 
   for id, position in model.bookmarks {
@@ -145,7 +157,10 @@ fn compare_history(buffer: Buffer, model: Model) {
   }
 
   var text = ""
-  for piece in model.selected_pieces() { text.push_char(piece.char) }
+  for piece in model.selected_pieces() {
+    for code in piece.codes { text.push_char(code) }
+  }
+
   expect buffer.selected_text() == text
 }
 
@@ -168,9 +183,28 @@ test "a buffer agrees with the model" (lines: Small, cells: Small, steps: List<S
   run_session(Limits { max_lines: 1 + lines, max_cells: 1 + 4 * cells }, steps)
 }
 
+test "text leaves the same line whether it's written at once or in pieces" (
+  before: List<Small>,
+  column: Small,
+  pieces: List<List<Small>>,
+) {
+  limits = Limits { max_lines: 1, max_cells: Int.max_value() }
+  var at_once = Model { limits, width: 4, height: 3 }, buffer = Buffer.new(limits, 4, 3)
+  append(edit buffer, edit at_once, characters_of([1] + before, 1))
+
+  var at: Int = column, accepted = List<Character>()
+  for piece in pieces {
+    at = buffer.overwrite(at, characters_of(piece, 1)) catch :bad_character { continue }
+    accepted.extend(characters_of(piece, 1))
+  }
+
+  expect at_once.overwrite(column, accepted) is none
+  compare_history(buffer, at_once)
+}
+
 fn random_step(edit rng: random.Rng) -> Step {
   numbers = List.filled_by(rng.below(6), _ => Small(rng.below(13)))
-  match rng.below(13) {
+  match rng.below(14) {
     0..=2 => :append(numbers)
     3..=4 => :overwrite(rng.below(13), numbers)
     5 => :erase_from(rng.below(13))
@@ -179,6 +213,7 @@ fn random_step(edit rng: random.Rng) -> Step {
     9 => :scroll_by(rng.below(13))
     10 => :scroll_to(rng.below(13), rng.below(13))
     11 => :select(rng.below(13), rng.below(13), rng.below(13), rng.below(13))
+    12 => :join(rng.below(13), rng.below(13))
     else => :add_bookmark(rng.below(13))
   }
 }

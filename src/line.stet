@@ -247,6 +247,9 @@ pub fn Line.has_room(self, column: Int, characters: [Character], limit: Int) -> 
   proved require column >= 0 and @are_good(column, characters) and @size() <= limit
   claim result == (@written_size(column, characters) <= limit)
 
+  // No code point adds more than 2, so most writes needn't be measured.
+  if column <= @cells.size and 2 * characters.size <= limit - @size() { return true }
+
   width = total_width(characters)
   if width > 0 and width > limit - column { return false }
 
@@ -287,7 +290,10 @@ pub fn Line.overwrite(edit self, column: Int, characters: [Character]) -> ignora
 
   end = column + total_width(characters)
   if column < end {
-    @joined.clear(min(column, @cells.size), end_of_character(@cells, end))
+    if @joined.count() > 0 {
+      @joined.clear(min(column, @cells.size), end_of_character(@cells, end))
+    }
+
     @cells.grow_to(end, space(0))
     if @cells[column].width == 0 { @cells[column - 1] = space(@cells[column].style) }
     if @cells[end - 1].width == 2 { @cells[end] = space(@cells[end].style) }

@@ -134,16 +134,17 @@ fn add_cells(edit text: Text, line: Line, start: Int, end: Int) {
   proved require 0 <= start <= end <= line.cells.size
   claim is_added(text, old text, line.code_points(start, end))
 
+  has_joined = line.joined.count() > 0
   for column in start..end {
     invariant is_added(text, old text, line.code_points(start, column))
 
     cell = line.cells[column]
     if cell.width != 0 { text.push_char(cell.code) }
-    add_codes(edit text, line.joined.after(column))
+    if has_joined { add_codes(edit text, line.joined.after(column)) }
   }
 }
 
-inline fn add_codes(edit text: Text, codes: [Char]) {
+fn add_codes(edit text: Text, codes: [Char]) {
   proved require every code in codes { is_harmless(Int(code)) }
   claim is_added(text, old text, codes)
 

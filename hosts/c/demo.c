@@ -14,6 +14,7 @@ typedef struct {
   // when narrow and wide characters replace each other, and a redraw has to start where the last did.
   int64_t row_start;
   uint64_t style;  // Here that's just an ANSI color's number.
+  char32_t previous;  // The code point that was just written, or 0 if the cursor has moved since.
 } Terminal;
 
 static void require(bool is_ok, const char *what) {
@@ -25,11 +26,25 @@ static void require(bool is_ok, const char *what) {
 static void new_line(Terminal *terminal) {
   scrollback_Buffer_end_line(&terminal->buffer);
   terminal->cursor = terminal->row_start = 0;
+  terminal->previous = 0;
+}
+
+// A real terminal would ask wcwidth, and follow Unicode's rules for graphemes. This one knows accents,
+// Thai's marks, variation selectors, skin tones, and emoji that follow a zero width joiner.
+static uint8_t width_of(char32_t code, char32_t previous) {
+  static const char32_t joining[][2] = {{0x300, 0x36f},   {0xe31, 0xe31},   {0xe34, 0xe3a},    {0xe47, 0xe4e},
+                                        {0x200c, 0x200d}, {0xfe00, 0xfe0f}, {0x1f3fb, 0x1f3ff}};
+  for (size_t i = 0; i < sizeof joining / sizeof *joining; i++) {
+    if (joining[i][0] <= code && code <= joining[i][1]) return 0;
+  }
+  bool is_emoji = (0x2600 <= code && code <= 0x27bf) || (0x1f300 <= code && code <= 0x1faff);
+  if (is_emoji && previous == 0x200d) return 0;
+  return code >= 0x2e80 ? 2 : 1;
 }
 
 static void put(Terminal *terminal, char32_t code) {
-  // A real terminal would ask wcwidth, and pass a whole run of characters at once.
-  scrollback_Character character = {.style = terminal->style, .code = code, .width = code >= 0x2e80 ? 2 : 1};
+  // A real terminal would pass a whole run of characters at once.
+  scrollback_Character character = {.style = terminal->style, .code = code, .width = width_of(code, terminal->previous)};
   scrollback_IntOrProblem written =
       scrollback_Buffer_overwrite(&terminal->buffer, terminal->cursor, (scrollback_CharacterSlice){&character, 1});
 
@@ -38,6 +53,7 @@ static void put(Terminal *terminal, char32_t code) {
 
   if (written.ok - terminal->row_start > terminal->width) terminal->row_start = terminal->cursor;
   terminal->cursor = written.ok;
+  terminal->previous = code;
 }
 
 // Understands line endings, carriage returns, ESC [ n m (color) and ESC [ K (erase).
@@ -47,6 +63,7 @@ static void feed(Terminal *terminal, const char32_t *text) {
       new_line(terminal);
     } else if (*text == '\r') {
       terminal->cursor = terminal->row_start;
+      terminal->previous = 0;
     } else if (text[0] == '\033' && text[1] == '[') {
       uint64_t number = 0;
       for (text += 2; *text >= '0' && *text <= '9'; text++) number = number * 10 + (*text - '0');
@@ -86,6 +103,9 @@ static void draw(const Terminal *terminal, const char *title) {
       if (cell.width == 0) continue;  // It's the right half of the character before it.
       if (has_color) printf("\033[%d%sm", (int)cell.style, row.selected_from <= x && x < row.selected_to ? ";7" : "");
       print_utf8(cell.code);
+      scrollback_Position position = {.line = row.start.line, .column = row.start.column + x};
+      scrollback_CharSlice joined = scrollback_Buffer_joined_at(&terminal->buffer, &position);
+      for (size_t i = 0; i < joined.size; i++) print_utf8(joined.data[i]);
       if (has_color) printf("\033[0m");
     }
     printf("%*s%c\n", terminal->width - (int)row.cells.size, "", row.wraps ? '\\' : '|');
@@ -152,6 +172,14 @@ int main(void) {
   draw(&terminal, "At 30 columns, after more output has filled the history:");
   report(&terminal, "first", first);
   report(&terminal, "second", second);
+
+  feed(&terminal, U"\n");
+  prompt(&terminal);
+  feed(&terminal, U"cat hello.txt\nสวัสดีครับ from the cafe\u0301, \U0001f469\u200d\U0001f4bb!\n");
+  prompt(&terminal);
+  resize(&terminal, 12);
+  find(&terminal, "ครับ from the CAFE\u0301, \U0001f469\u200d\U0001f4bb");
+  draw(&terminal, "At 12 columns, after a search for marks and a joined emoji:");
   scrollback_drop_Buffer(&terminal.buffer);
   return 0;
 }

@@ -24,3 +24,11 @@ At 30 columns, after more output has filled the history:
 The selection copies "open 日本語の説明書".
 The first prompt is gone.
 The second prompt is in line 2.
+
+At 12 columns, after a search for marks and a joined emoji:
+* |$ cat hello.\
+  |txt         |
+  |สวัสดีครับ from\
+  | the café,  \
+  |👩‍💻!         |
+The selection copies "ครับ from the café, 👩‍💻".

@@ -44,6 +44,21 @@ static void test_carriage_return(void) {
   scrollback_drop_Buffer(&terminal.buffer);
 }
 
+static void test_joined(void) {
+  // A mark doesn't wrap a full row, and goes when its character is replaced.
+  check_text(4, U"cafe\u0301\rC", "Cafe\u0301");
+  check_text(4, U"e\u0301x\ro", "ox");
+
+  // One with nothing to join is discarded, and takes nothing else with it.
+  check_text(4, U"a\n\u0301b", "a\nb");
+  check_text(4, U"\u200d\U0001f4bb", "\U0001f4bb");
+  check_text(4, U"a\u200d\n\U0001f4bb", "a\u200d\n\U0001f4bb");
+  check_text(4, U"a\u200d\r\U0001f4bb", "\U0001f4bb");
+
+  // A joined emoji is one wide character.
+  check_text(4, U"\U0001f469\u200d\U0001f4bbc\rx", "x c");
+}
+
 // Plays a word that has a character for each bit of `bits` below its highest 1. A 1 is wide.
 static void feed_word(Terminal *terminal, unsigned bits, char32_t narrow, char32_t wide) {
   for (; bits > 1; bits >>= 1) feed(terminal, (char32_t[]){bits & 1 ? wide : narrow, 0});
@@ -82,4 +97,5 @@ int main(void) {
     for (int width = 2; width <= 6; width++) test_replaced_messages(old_width, width);
   }
   test_carriage_return();
+  test_joined();
 }

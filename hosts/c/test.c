@@ -139,6 +139,23 @@ static void test_searching(void) {
   scrollback_drop_Buffer(&buffer);
 }
 
+static void test_joining(void) {
+  scrollback_Buffer buffer = new_buffer(10, 100, 80, 9);
+  scrollback_Character emoji[] = {{.code = 0x1f469, .width = 2}, {.code = 0x200d}, {.code = 0x1f4bb}};
+  CHECK_OK(scrollback_Buffer_append(&buffer, (scrollback_CharacterSlice){emoji, 2}));
+  scrollback_Position start = {.line = 0, .column = 0}, middle = {.line = 0, .column = 1};
+  CHECK_OK(scrollback_Buffer_select(&buffer, &start, &middle));
+  CHECK_OK(scrollback_Buffer_append(&buffer, one(&emoji[2])));
+  CHECK_FAILS(scrollback_Buffer_overwrite(&buffer, 1, one(&emoji[1])), bad_character);
+  CHECK_FAILS(scrollback_Buffer_overwrite(&buffer, INT64_MAX, one(&emoji[1])), bad_character);
+
+  scrollback_CharSlice joined = scrollback_Buffer_joined_at(&buffer, &start);
+  CHECK(joined.size == 2 && joined.data[0] == 0x200d && joined.data[1] == 0x1f4bb);
+  CHECK(scrollback_Buffer_joined_at(&buffer, &(scrollback_Position){.column = INT64_MAX}).size == 0);
+  CHECK(shows(&buffer, 0, U"\U0001f469>") && copies(&buffer, "\U0001f469\u200d\U0001f4bb"));
+  scrollback_drop_Buffer(&buffer);
+}
+
 int main(void) {
   test_rewrapping();
   test_bad_writes();
@@ -146,4 +163,5 @@ int main(void) {
   test_selecting();
   test_bookmarks();
   test_searching();
+  test_joining();
 }

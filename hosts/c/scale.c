@@ -119,9 +119,75 @@ static void one_wide_line(void) {
   scrollback_drop_Buffer(&buffer);
 }
 
+static void many_joined_lines(void) {
+  scrollback_Character letter = {.code = 'e', .width = 1}, mark = {.code = 0x301};
+  scrollback_Buffer buffer = new_buffer(INT64_MAX, LINES * LINE_CELLS, 80, HEIGHT);
+  lap(NULL);
+
+  for (int i = 0; i < 2 * LINES; i++) {
+    for (int j = 0; j < LINE_CELLS; j++) {
+      CHECK_OK(scrollback_Buffer_append(&buffer, (scrollback_CharacterSlice){j % 2 ? &mark : &letter, 1}));
+    }
+    scrollback_Buffer_end_line(&buffer);
+  }
+  CHECK(scrollback_Buffer_start(&buffer).line == LINES);
+  lap("write 400,000 lines of 30 accented letters, a code point at a time, keeping 200,000");
+
+  CHECK_OK(scrollback_Buffer_resize(&buffer, 10, HEIGHT));
+  CHECK(scrollback_Buffer_row_count(&buffer) == 3 * LINES + 1);
+  lap("resize them");
+
+  CHECK(count_hits(&buffer, "E\u0301e\u0301") == LINES * 15 && count_hits(&buffer, "e") == 0);
+  lap("search them twice");
+
+  scrollback_Text text = copy_all(&buffer);
+  CHECK(text.size == LINES * (30 * 3 + 1));
+  lap("copy them");
+  scrollback_drop_Text(&text);
+  scrollback_drop_Buffer(&buffer);
+}
+
+// Each part here would take hours if an edit moved the line's other joined code points, or if a
+// search looked back over each near match.
+static void one_long_joined_line(void) {
+  enum { COLUMNS = LONG_LINE_CELLS / 2 };
+  scrollback_CharacterSlice letter = {&(scrollback_Character){.code = 'a', .width = 1}, 1};
+  scrollback_CharacterSlice joining = {&(scrollback_Character){.code = 'a'}, 1};
+  scrollback_Buffer buffer = new_buffer(LINES, LONG_LINE_CELLS, 80, HEIGHT);
+  for (int i = 0; i < COLUMNS; i++) CHECK_OK(scrollback_Buffer_append(&buffer, letter));
+  lap(NULL);
+
+  for (int i = 0; i < COLUMNS; i++) {
+    CHECK_OK(scrollback_Buffer_append(&buffer, joining));
+    CHECK(scrollback_Buffer_overwrite(&buffer, COLUMNS - 1, letter).ok == COLUMNS);
+  }
+  lap("join the last of 2,000,000 characters and replace it, 2,000,000 times");
+
+  for (int i = COLUMNS; i > 0; i--) CHECK(scrollback_Buffer_overwrite(&buffer, i, joining).ok == i);
+  CHECK(scrollback_Buffer_append(&buffer, joining).failed == scrollback_Problem_line_too_long);
+  for (int i = 0; i < COLUMNS; i++) {
+    CHECK(scrollback_Buffer_overwrite(&buffer, i, letter).ok == i + 1);
+    CHECK(scrollback_Buffer_overwrite(&buffer, i + 1, joining).ok == i + 1);
+  }
+  lap("join each of them from the right, and write them again from the left");
+
+  // Each character is "aa", so an odd query nearly matches at every one.
+  static char query[1000001];
+  memset(query, 'a', sizeof query - 1);
+  CHECK(count_hits(&buffer, query) == 4 && count_hits(&buffer, query + 1) == 0);
+  lap("search them twice for 1,000,000 code points");
+
+  for (int i = COLUMNS - 1; i >= 0; i--) CHECK_OK(scrollback_Buffer_erase_from(&buffer, i));
+  CHECK(scrollback_Buffer_row_count(&buffer) == 1);
+  lap("erase them, one at a time");
+  scrollback_drop_Buffer(&buffer);
+}
+
 int main(void) {
   lap(NULL);
   many_lines();
   one_long_line();
   one_wide_line();
+  many_joined_lines();
+  one_long_joined_line();
 }

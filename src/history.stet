@@ -156,7 +156,7 @@ pub spec fn History.is_right_refusal(
 // Writes over the current line from `column` on, and returns the column after what it wrote.
 pub fn History.overwrite(edit self, column: Int, characters: [Character]) -> Int fails Problem {
   proved require @is_within_limits()
-  claim succeeds == @accepts(column, characters)
+  claim succeeds == (old self).accepts(column, characters)
   claim if fails problem { @is_right_refusal(problem, column, characters) }
   claim if fails { identical(self, old self) }
   claim @is_within_limits() and @continues(old self) and @current_line == old @current_line

@@ -9,7 +9,8 @@ type Table { lists: List<List<Char>> = [], count: Int = 0 }
   claim @count == @lists.sum(list => list.size)
 
 pub fn Joined.new() -> Joined {
-  claim result.count() == 0 and every column: Int { result.after(column).is_empty() }
+  claim result.count() == 0 and result.column_count() == 0
+  claim every column: Int { result.after(column).is_empty() }
 
   Joined {}
 }
@@ -22,21 +23,59 @@ pub fn Joined.after(self, column: Int) -> [Char] {
 // How many columns have a list, even an empty one.
 pub spec fn Joined.column_count(self) -> Int { @table?.lists.size else 0 }
 
-pub fn Joined.count(self) -> Int { @table?.count else 0 }
+pub fn Joined.count(self) -> Int {
+  claim result >= 0
+
+  @table?.count else 0
+}
+
+// The count is right, and so is 0 only if no column has any.
+pub proof fn count_is_total(joined: Joined, size: Size) {
+  require joined.column_count() <= size
+  claim joined.count() == range_list(0, size).sum(column => joined.after(column).size)
+  claim every column: Int { joined.after(column).size <= joined.count() }
+
+  sum_of_lists(joined, 0, size)
+}
+
+proof fn sum_of_lists(joined: Joined, start: Size, end: Int) {
+  require start <= end <= Int.max_value()
+  claim range_list(start, end).sum(column => joined.after(column).size)
+    == if joined.table is some(table) {
+      table.lists[min(start, table.lists.size)..min(end, table.lists.size)].sum(list => list.size)
+    } else {
+      0
+    }
+
+  decreases end - start
+
+  if start < end { sum_of_lists(joined, start, end - 1) }
+}
 
 // Returns how many follow the cells from `start` up to `end`.
 pub fn Joined.count_in(self, start: Size, end: Int) -> Int {
+  proved require start <= end
   claim result == range_list(start, end).sum(column => @after(column).size)
   claim 0 <= result <= @count()
 
+  proof sum_of_lists(self, start, end)
   table = @table else return 0
+  size = table.lists.size
+  spec first = min(start, size)
   var count = 0
-  for column in start..min(end, table.lists.size) { count += table.lists[column].size }
+  for column in min(start, size)..min(end, size) {
+    invariant count == table.lists[first..column].sum(list => list.size)
+
+    prove table.lists[first..column + 1].sum(list => list.size) <= table.count
+    count += table.lists[column].size
+  }
+
   count
 }
 
 pub fn Joined.add(edit self, column: Size, code: Char) {
   claim @count() == (old self).count() + 1
+  claim @column_count() == max((old self).column_count(), column + 1)
   claim every other: Int {
     @after(other) == (old self).after(other) + if other == column { [code] } else { [] }
   }
@@ -51,13 +90,25 @@ pub fn Joined.add(edit self, column: Size, code: Char) {
 
 // Removes those that follow the cells from `start` up to `end`, and frees their memory.
 pub fn Joined.clear(edit self, start: Size, end: Int) {
-  claim @count() == (old self).count() - (old self).count_in(start, end)
+  proved require start <= end
+  claim @count()
+    == (old self).count() - range_list(start, end).sum(column => (old self).after(column).size)
+  claim @column_count() == (old self).column_count()
   claim every column: Int {
     @after(column) == if start <= column < end { [] } else { (old self).after(column) }
   }
 
+  proof sum_of_lists(self, start, end)
   edit table = @table else return
-  for column in start..min(end, table.lists.size) {
+  spec before = table.lists
+  for column in min(start, table.lists.size)..min(end, table.lists.size) {
+    invariant table.lists.size == before.size and table.count == table.lists.sum(list => list.size)
+    invariant table.count
+      == (old self).count() - before[min(start, before.size)..column].sum(list => list.size)
+    invariant every i in 0..before.size {
+      table.lists[i] == if start <= i < column { [] } else { before[i] }
+    }
+
     table.count -= table.lists[column].size
     table.lists[column] = []
   }
@@ -77,7 +128,7 @@ pub fn Joined.truncate(edit self, size: Size) {
 // Frees the table if nothing is left in it. Making it again takes time in proportion to the column,
 // so this is for a line that has ended, and not for each edit.
 pub fn Joined.shrink(edit self) {
-  claim @count() == (old self).count()
+  claim @count() == (old self).count() and @column_count() <= (old self).column_count()
   claim every column: Int { @after(column) == (old self).after(column) }
 
   if @count() == 0 { @table = none }

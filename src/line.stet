@@ -1,9 +1,11 @@
 // One line of text, as a row of cells with no limit on its width.
 
-import ./joined { Joined }
+part proofs/line
+
+import ./joined { Joined, count_is_total }
 
 // The most code points that may join one character.
-pub const max_joined = 30
+const max_joined = 30
 
 // A code point as the terminal gives it. With a `width` of 1 or 2 it starts a character, and with 0
 // it joins the character before it, and its `style` is ignored. The library keeps a character's
@@ -55,6 +57,9 @@ pub spec fn cells_of(characters: [Character]) -> [Cell] {
 
 // The code points of width 0 that come after exactly `offset` cells of the characters, in order.
 pub spec fn joining(characters: [Character], offset: Int) -> [Char] {
+  claim if not 0 <= offset <= cells_of(characters).size { result.is_empty() }
+  claim if offset == 0 and characters.first()?.width != 0 { result.is_empty() }
+
   last = characters.last() else return []
   earlier = characters[..characters.size - 1]
   is_there = last.width == 0 and cells_of(earlier).size == offset
@@ -115,6 +120,12 @@ pub fn Line.new() -> Line {
 // Returns how much of the limit on cells the line uses.
 pub fn Line.size(self) -> Int {
   claim result == @cells.size + range_list(0, @cells.size).sum(i => @joined.after(i).size)
+  claim @cells.size <= result <= (1 + max_joined) * @cells.size
+
+  proof count_is_total(@joined, @cells.size)
+  prove @joined.count() <= max_joined * @cells.size by {
+    sum_bounds(range_list(0, @cells.size), i => @joined.after(i).size, 0, max_joined)
+  }
 
   @cells.size + @joined.count()
 }
@@ -188,8 +199,10 @@ spec fn beside(before: [Cell], column: Int, end: Int, i: Int) -> Cell {
 // The code points after the cell at `i` that a write keeps. A character loses them if either of its
 // cells is replaced.
 spec fn Line.kept_by(self, column: Int, characters: [Character], i: Int) -> [Char] {
+  if not 0 <= i < @cells.size { return [] }
+
   end = column + cells_of(characters).size
-  is_replaced = column < end and (column <= i < end or (i == end and @cells.get(i)?.width == 0))
+  is_replaced = column < end and (column <= i < end or (i == end and @cells[i].width == 0))
   if is_replaced { [] } else { @joined.after(i) }
 }
 
@@ -225,9 +238,27 @@ pub fn Line.can_write(self, column: Int, characters: [Character]) -> Bool {
     count = @joined.after(column - 1).size
   }
 
-  for character in characters {
+  for done, character in characters {
+    invariant characters[..done].all(each => each.is_valid()) and 0 <= count <= max_joined
+    invariant if done > 0 or characters.first()?.width == 0 {
+      count == @count_after(column, characters[..done], cells_of(characters[..done]).size)
+    }
+
+    invariant every offset in 0..cells_of(characters[..done]).size + 1 {
+      @count_after(column, characters[..done], offset) <= max_joined
+    }
+
+    proof one_more(characters, done)
+    proof joining_grows(characters, done + 1, cells_of(characters[..done + 1]).size)
+    proof count_after_is_size(self, column, characters, cells_of(characters[..done + 1]).size)
     count = if character.width == 0 { count + 1 } else { 0 }
     if count > max_joined or not character.is_valid() { return false }
+  }
+
+  prove every i in column - 1..column + cells_of(characters).size {
+    @joined_by(column, characters, i).size <= max_joined
+  } by {
+    count_after_is_size(self, column, characters, i + 1 - column)
   }
 
   true
@@ -246,6 +277,9 @@ pub spec fn Line.written_size(self, column: Int, characters: [Character]) -> Int
 pub fn Line.has_room(self, column: Int, characters: [Character], limit: Int) -> Bool {
   proved require column >= 0 and @are_good(column, characters) and @size() <= limit
   claim result == (@written_size(column, characters) <= limit)
+
+  proof kept_total(self, column, characters)
+  proof at_most_two_each(characters)
 
   // No code point adds more than 2, so most writes needn't be measured.
   if column <= @cells.size and 2 * characters.size <= limit - @size() { return true }
@@ -288,6 +322,8 @@ pub fn Line.overwrite(edit self, column: Int, characters: [Character]) -> ignora
     if stop == column or i < column - 1 or i > stop { @cells[i] == (old @cells)[i] }
   }
 
+  proof kept_total(self, column, characters)
+  proof count_is_total(@joined, @cells.size)
   end = column + total_width(characters)
   if column < end {
     if @joined.count() > 0 {
@@ -299,6 +335,10 @@ pub fn Line.overwrite(edit self, column: Int, characters: [Character]) -> ignora
     if @cells[end - 1].width == 2 { @cells[end] = space(@cells[end].style) }
   }
 
+  spec kept = @joined
+  prove every i: Int { kept.after(i) == (old self).kept_by(column, characters, i) }
+  prove kept.count()
+    == range_list(0, old @cells.size).sum(i => (old self).kept_by(column, characters, i).size)
   var at = column
   for done, character in characters {
     // The characters so far fill the cells from `column` up to `at`.
@@ -307,13 +347,37 @@ pub fn Line.overwrite(edit self, column: Int, characters: [Character]) -> ignora
       if i < at or i >= end { is_whole_at(@cells, i) }
     }
 
-    invariant @cells[column..at] == cells_of(characters[..done])
-    invariant every i in 0..@cells.size {
-      if i < column or i >= end { @cells[i] == beside(old @cells, column, end, i) }
+    invariant if column < end {
+      @cells[column..at] == cells_of(characters[..done])
+    } else {
+      @cells == old @cells
     }
 
-    invariant at == 0 or @cells[at - 1].width != 2
+    invariant every i in 0..@cells.size {
+      if column < end and (i < column or i >= end) {
+        @cells[i] == beside(old @cells, column, end, i)
+      }
+    }
 
+    invariant at == 0 or characters.is_empty() or @cells[at - 1].width != 2
+    invariant done == 0 or at > 0
+
+    // Those of width 0 have joined them, or the character before them.
+    invariant every i: Int {
+      @joined.after(i) == kept.after(i) + joining(characters[..done], i + 1 - column)
+    }
+
+    invariant @joined.count() == kept.count() + characters[..done].count(each => each.width == 0)
+    invariant @joined.column_count() <= @cells.size
+    invariant every i in 0..@cells.size {
+      if @cells[i].width == 2 { @joined.after(i).is_empty() }
+    }
+
+    invariant every i in 0..@cells.size {
+      every code in @joined.after(i) { is_harmless(Int(code)) }
+    }
+
+    proof one_more(characters, done)
     if character.width == 0 {
       @joined.add(at - 1, Char(character.code))
       continue
@@ -326,6 +390,43 @@ pub fn Line.overwrite(edit self, column: Int, characters: [Character]) -> ignora
   }
 
   end
+}
+
+// **Pieces.** Text leaves the same line whether it's written at once or in two pieces, wherever
+// it's cut. The two also make one write, so the same goes for any number of pieces.
+pub proof fn pieces_leave_the_same_line(
+  before: Line,
+  middle: Line,
+  after: Line,
+  column: Int,
+  characters: [Character],
+  cut: Int,
+) {
+  require column >= 0 and 0 <= cut <= characters.size
+  require before.are_good(column, characters[..cut])
+  require middle.is_written(before, column, characters[..cut])
+  require after.is_written(middle, column + cells_of(characters[..cut]).size, characters[cut..])
+  claim after.is_written(before, column, characters)
+  claim every at_once: Line {
+    if at_once.is_written(before, column, characters) { after.is_same_as(at_once) }
+  } by {
+    write_leaves_one_line(before, after, at_once, column, characters)
+  }
+
+  joining_in_pieces(characters, cut, 0)
+  cells_in_pieces(
+    before.cells,
+    middle.cells,
+    after.cells,
+    column,
+    cells_of(characters[..cut]),
+    cells_of(characters[cut..]),
+  )
+  prove every i in 0..after.cells.size {
+    after.joined.after(i) == before.joined_by(column, characters, i)
+  } by {
+    joining_in_pieces(characters, cut, i + 1 - column)
+  }
 }
 
 // Removes every character that has a cell at or after `column`.

@@ -174,26 +174,99 @@ fn Pattern.find_in(self, history: History, line: Int, edit hits: List<Span>) {
   // No match that's still to come starts before `start`, and `count` code points have been read
   // since there. It only moves forward, so near matches can't make the search slow.
   var start = 0, count = 0
+  spec var from = 0  // The search starts again here, after the last hit.
   for column, cell in text.cells {
+    invariant 0 <= from <= start <= column and is_boundary(text.cells, start)
+    invariant count == text.code_points(start, column).size
+    invariant is_longest_overlap(keys_of_cells(text, from, column, @matching), @chars, matched)
+    invariant (old hits).is_prefix_of(hits) and are_apart(hits)
+    invariant every i in old hits.size..hits.size {
+      is_match(history, hits[i], @chars, @matching) and hits[i].start.line == line
+    }
+
+    invariant if hits.size > old hits.size {
+      hits[hits.size - 1].end == Position { line, column: from }
+    }
+
+    // Any match that isn't found yet is still to come.
+    invariant every span: Span {
+      if is_match(history, span, @chars, @matching) and span.start.line == line {
+        is_found(hits, span.start) or (start <= span.start.column and column < span.end.column)
+      }
+    }
+
+    end = column + 1
+    joined = text.joined.after(column)
+    proof count_is_bounded(text, start, end)
+    spec var keys = keys_of_cells(text, from, column, @matching)
     if cell.width != 0 {
+      spec before = matched
       matched = advance(@chars, @fallbacks, matched, key_of(cell.code, @matching))
+      proof overlap_goes_on(keys, @chars, before, compared(cell.code, @matching), matched)
+      spec keys = keys + [compared(cell.code, @matching)]
       count += 1
     }
 
-    for code in text.joined.after(column) {
+    for done, code in joined {
+      invariant is_longest_overlap(
+        keys + joined[..done].map(each => compared(each, @matching)),
+        @chars,
+        matched,
+      )
+
+      spec before = matched
       matched = advance(@chars, @fallbacks, matched, key_of(code, @matching))
-      count += 1
+      proof overlap_goes_on(
+        keys + joined[..done].map(each => compared(each, @matching)),
+        @chars,
+        before,
+        compared(code, @matching),
+        matched,
+      )
+    }
+
+    count += joined.size
+    proof keys_of_one_more(text, from, column, @matching)
+    prove is_longest_overlap(keys_of_cells(text, from, end, @matching), @chars, matched)
+    prove count == text.code_points(start, end).size
+    prove every span: Span {
+      if is_match(history, span, @chars, @matching)
+          and span.start.line == line
+          and from <= span.start.column
+          and span.end.column == end {
+        overlaps(keys_of_cells(text, from, end, @matching), @chars, @chars.size)
+      }
+    } by {
+      keys_join(text, from, span.start.column, end, @matching)
     }
 
     // A hit has to end where a character does, and start where one does.
     if matched < @chars.size or cell.width == 2 { continue }
 
-    end = column + 1
+    spec old_start = start
     (start, count) = skip_characters(text, start, end, count, @chars.size)
+    prove every span: Span {
+      if is_match(history, span, @chars, @matching)
+          and span.start.line == line
+          and old_start <= span.start.column
+          and end <= span.end.column {
+        start <= span.start.column and (end < span.end.column or count == @chars.size)
+      }
+    } by {
+      if span.start.column < start {
+        codes_join(text, span.start.column, end, span.end.column)
+      } else if span.start.column <= end {
+        codes_join(text, start, span.start.column, end)
+      }
+    }
+
     if count < @chars.size { continue }
 
+    proof keys_join(text, from, start, end, @matching)
+    prove keys_of_cells(text, start, end, @matching) == @chars
     hits.push(Span { start: Position { line, column: start }, end: Position { line, column: end } })
     (matched, start, count) = (0, end, 0)
+    spec from = end
   }
 }
 
@@ -210,6 +283,12 @@ fn skip_characters(line: Line, start: Int, end: Int, count: Int, wanted: Size) -
 
   var left = count
   for column in start..end {
+    invariant left == line.code_points(column, end).size
+    invariant every skipped in start..column {
+      if is_boundary(line.cells, skipped) { line.code_points(skipped, end).size > wanted }
+    }
+
+    proof codes_join(line, column, column + 1, end)
     is_start = line.cells[column].width != 0
     if is_start and left <= wanted { return (column, left) }
     left -= Int(is_start) + line.joined.after(column).size

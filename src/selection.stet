@@ -1,6 +1,7 @@
 // Stretches of the history's text, and what they copy. Nothing here knows where rows wrap.
 
 import ./history { History, Position }
+import ./joined { count_is_total }
 import ./line {
   Cell, Line, end_of_character, is_boundary, is_harmless, is_line_break, is_whole,
   start_of_character,
@@ -134,13 +135,30 @@ fn add_cells(edit text: Text, line: Line, start: Int, end: Int) {
   proved require 0 <= start <= end <= line.cells.size
   claim is_added(text, old text, line.code_points(start, end))
 
+  proof count_is_total(line.joined, line.cells.size)
   has_joined = line.joined.count() > 0
   for column in start..end {
     invariant is_added(text, old text, line.code_points(start, column))
 
+    spec before = text
     cell = line.cells[column]
-    if cell.width != 0 { text.push_char(cell.code) }
+    if cell.width != 0 { add_code(edit text, cell.code) }
+    spec middle = text
     if has_joined { add_codes(edit text, line.joined.after(column)) }
+    proof added_twice(
+      before,
+      middle,
+      text,
+      if cell.width == 0 { [] } else { [cell.code] },
+      line.joined.after(column),
+    )
+    proof added_twice(
+      old text,
+      before,
+      text,
+      line.code_points(start, column),
+      line.code_points_at(column),
+    )
   }
 }
 
@@ -151,8 +169,22 @@ fn add_codes(edit text: Text, codes: [Char]) {
   for done, code in codes {
     invariant is_added(text, old text, codes[..done])
 
-    text.push_char(code)
+    spec before = text
+    add_code(edit text, code)
+    proof added_twice(old text, before, text, codes[..done], [code])
   }
+}
+
+inline fn add_code(edit text: Text, code: Char) {
+  proved require is_harmless(Int(code))
+  claim is_added(text, old text, [code])
+
+  text.push_char(code)
+}
+
+proof fn added_twice(before: Str, middle: Str, after: Str, first: [Char], second: [Char]) {
+  require is_added(middle, before, first) and is_added(after, middle, second)
+  claim is_added(after, before, first + second)
 }
 
 // Says that `text` is `before` and then the code points, and that those brought no break or

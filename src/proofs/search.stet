@@ -20,3 +20,39 @@ proof fn overlap_goes_on(text: [Char], chars: [Char], count: Int, next: Char, ne
     longer_overlap(text, chars, size - 1, next)
   }
 }
+
+proof fn codes_join(line: Line, start: Int, middle: Int, end: Int) {
+  require start <= middle <= end
+  claim line.code_points(start, end)
+    == line.code_points(start, middle) + line.code_points(middle, end)
+  decreases end - middle
+
+  if middle < end { codes_join(line, start, middle, end - 1) }
+}
+
+proof fn count_is_bounded(line: Line, start: Int, end: Int) {
+  require start <= end
+  claim line.code_points(start, end).size <= 31 * (end - start)
+  decreases end - start
+
+  if start < end { count_is_bounded(line, start, end - 1) }
+}
+
+proof fn keys_join(line: Line, start: Int, middle: Int, end: Int, matching: Matching) {
+  require start <= middle <= end
+  claim keys_of_cells(line, start, end, matching)
+    == keys_of_cells(line, start, middle, matching) + keys_of_cells(line, middle, end, matching)
+
+  codes_join(line, start, middle, end)
+}
+
+proof fn keys_of_one_more(line: Line, start: Int, end: Int, matching: Matching) {
+  require 0 <= start <= end < line.cells.size
+
+  spec keys = keys_of_cells(line, start, end, matching)
+  spec cell = line.cells[end]
+
+  claim keys_of_cells(line, start, end + 1, matching)
+    == (if cell.width == 0 { keys } else { keys + [compared(cell.code, matching)] })
+      + line.joined.after(end).map(code => compared(code, matching))
+}

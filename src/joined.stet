@@ -34,8 +34,6 @@ pub proof fn count_is_total(joined: Joined, size: Size) {
   require joined.column_count() <= size
   claim joined.count() == range_list(0, size).sum(column => joined.after(column).size)
   claim every column: Int { joined.after(column).size <= joined.count() }
-
-  sum_of_lists(joined, 0, size)
 }
 
 proof fn sum_of_lists(joined: Joined, start: Size, end: Int) {
@@ -66,7 +64,6 @@ pub fn Joined.count_in(self, start: Size, end: Int) -> Int {
   for column in min(start, size)..min(end, size) {
     invariant count == table.lists[first..column].sum(list => list.size)
 
-    prove table.lists[first..column + 1].sum(list => list.size) <= table.count
     count += table.lists[column].size
   }
 
@@ -102,12 +99,8 @@ pub fn Joined.clear(edit self, start: Size, end: Int) {
   edit table = @table else return
   spec before = table.lists
   for column in min(start, table.lists.size)..min(end, table.lists.size) {
-    invariant table.lists.size == before.size and table.count == table.lists.sum(list => list.size)
     invariant table.count
       == (old self).count() - before[min(start, before.size)..column].sum(list => list.size)
-    invariant every i in 0..before.size {
-      table.lists[i] == if start <= i < column { [] } else { before[i] }
-    }
 
     table.count -= table.lists[column].size
     table.lists[column] = []

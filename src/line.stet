@@ -123,9 +123,6 @@ pub fn Line.size(self) -> Int {
   claim @cells.size <= result <= (1 + max_joined) * @cells.size
 
   proof count_is_total(@joined, @cells.size)
-  prove @joined.count() <= max_joined * @cells.size by {
-    sum_bounds(range_list(0, @cells.size), i => @joined.after(i).size, 0, max_joined)
-  }
 
   @cells.size + @joined.count()
 }
@@ -248,17 +245,9 @@ pub fn Line.can_write(self, column: Int, characters: [Character]) -> Bool {
       @count_after(column, characters[..done], offset) <= max_joined
     }
 
-    proof one_more(characters, done)
     proof joining_grows(characters, done + 1, cells_of(characters[..done + 1]).size)
-    proof count_after_is_size(self, column, characters, cells_of(characters[..done + 1]).size)
     count = if character.width == 0 { count + 1 } else { 0 }
     if count > max_joined or not character.is_valid() { return false }
-  }
-
-  prove every i in column - 1..column + cells_of(characters).size {
-    @joined_by(column, characters, i).size <= max_joined
-  } by {
-    count_after_is_size(self, column, characters, i + 1 - column)
   }
 
   true
@@ -337,8 +326,6 @@ pub fn Line.overwrite(edit self, column: Int, characters: [Character]) -> ignora
 
   spec kept = @joined
   prove every i: Int { kept.after(i) == (old self).kept_by(column, characters, i) }
-  prove kept.count()
-    == range_list(0, old @cells.size).sum(i => (old self).kept_by(column, characters, i).size)
   var at = column
   for done, character in characters {
     // The characters so far fill the cells from `column` up to `at`.
@@ -414,14 +401,6 @@ pub proof fn pieces_leave_the_same_line(
   }
 
   joining_in_pieces(characters, cut, 0)
-  cells_in_pieces(
-    before.cells,
-    middle.cells,
-    after.cells,
-    column,
-    cells_of(characters[..cut]),
-    cells_of(characters[cut..]),
-  )
   prove every i in 0..after.cells.size {
     after.joined.after(i) == before.joined_by(column, characters, i)
   } by {

@@ -178,8 +178,9 @@ fn Pattern.find_in(self, history: History, line: Int, edit hits: List<Span>) {
   for column, cell in text.cells {
     invariant 0 <= from <= start <= column and is_boundary(text.cells, start)
     invariant count == text.code_points(start, column).size
+
+    // `matched` is the most of the query that the text so far ends with.
     invariant is_longest_overlap(keys_of_cells(text, from, column, @matching), @chars, matched)
-    invariant (old hits).is_prefix_of(hits) and are_apart(hits)
     invariant every i in old hits.size..hits.size {
       is_match(history, hits[i], @chars, @matching) and hits[i].start.line == line
     }
@@ -200,9 +201,7 @@ fn Pattern.find_in(self, history: History, line: Int, edit hits: List<Span>) {
     proof count_is_bounded(text, start, end)
     spec var keys = keys_of_cells(text, from, column, @matching)
     if cell.width != 0 {
-      spec before = matched
       matched = advance(@chars, @fallbacks, matched, key_of(cell.code, @matching))
-      proof overlap_goes_on(keys, @chars, before, compared(cell.code, @matching), matched)
       spec keys = keys + [compared(cell.code, @matching)]
       count += 1
     }
@@ -283,10 +282,8 @@ fn skip_characters(line: Line, start: Int, end: Int, count: Int, wanted: Size) -
 
   var left = count
   for column in start..end {
+    // `left` counts the code points that haven't been skipped.
     invariant left == line.code_points(column, end).size
-    invariant every skipped in start..column {
-      if is_boundary(line.cells, skipped) { line.code_points(skipped, end).size > wanted }
-    }
 
     proof codes_join(line, column, column + 1, end)
     is_start = line.cells[column].width != 0

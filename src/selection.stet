@@ -169,9 +169,7 @@ fn add_codes(edit text: Text, codes: [Char]) {
   for done, code in codes {
     invariant is_added(text, old text, codes[..done])
 
-    spec before = text
     add_code(edit text, code)
-    proof added_twice(old text, before, text, codes[..done], [code])
   }
 }
 

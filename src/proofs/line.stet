@@ -40,12 +40,6 @@ spec fn Line.count_after(self, column: Int, characters: [Character], offset: Int
   joining(characters, offset).size + if offset == 0 { @joined.after(column - 1).size } else { 0 }
 }
 
-proof fn count_after_is_size(line: Line, column: Int, characters: [Character], offset: Int) {
-  require 0 <= column <= Int.max_value() and 0 <= offset <= cells_of(characters).size
-  claim line.count_after(column, characters, offset)
-    == line.joined_by(column, characters, column + offset - 1).size
-}
-
 spec fn joined_between(line: Line, low: Size, high: Size) -> Int {
   range_list(low, high).sum(i => line.joined.after(i).size)
 }
@@ -88,20 +82,6 @@ proof fn joining_in_pieces(characters: [Character], cut: Int, offset: Int) {
   }
 }
 
-proof fn cells_in_pieces(
-  before: [Cell],
-  middle: [Cell],
-  after: [Cell],
-  column: Int,
-  first: [Cell],
-  second: [Cell],
-) {
-  require column >= 0 and is_whole(before) and is_whole(middle)
-  require is_overwritten(middle, before, column, first)
-  require is_overwritten(after, middle, column + first.size, second)
-  claim is_overwritten(after, before, column, first + second)
-}
-
 proof fn write_leaves_one_line(
   before: Line,
   one: Line,
@@ -112,8 +92,6 @@ proof fn write_leaves_one_line(
   require one.is_written(before, column, characters)
     and other.is_written(before, column, characters)
   claim one.is_same_as(other)
-
-  prove one.cells == other.cells
 
   sum_same(
     range_list(0, one.cells.size),

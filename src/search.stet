@@ -196,9 +196,7 @@ fn Pattern.find_in(self, history: History, line: Int, edit hits: List<Span>) {
       }
     }
 
-    end = column + 1
-    joined = text.joined.after(column)
-    proof count_is_bounded(text, start, end)
+    proof count_is_bounded(text, start, column + 1)
     spec var keys = keys_of_cells(text, from, column, @matching)
     if cell.width != 0 {
       matched = advance(@chars, @fallbacks, matched, key_of(cell.code, @matching))
@@ -206,7 +204,10 @@ fn Pattern.find_in(self, history: History, line: Int, edit hits: List<Span>) {
       count += 1
     }
 
+    spec counted = count
+    joined = text.joined.after(column)
     for done, code in joined {
+      invariant count == counted + done
       invariant is_longest_overlap(
         keys + joined[..done].map(each => compared(each, @matching)),
         @chars,
@@ -222,9 +223,10 @@ fn Pattern.find_in(self, history: History, line: Int, edit hits: List<Span>) {
         compared(code, @matching),
         matched,
       )
+      count += 1
     }
 
-    count += joined.size
+    end = column + 1
     proof keys_of_one_more(text, from, column, @matching)
     prove is_longest_overlap(keys_of_cells(text, from, end, @matching), @chars, matched)
     prove count == text.code_points(start, end).size

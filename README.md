@@ -46,19 +46,19 @@ Each name begins with `scrollback_Buffer_`.
 | To | Call |
 |-|-|
 | Write | `append`, `overwrite`, `erase_from`, `end_line` |
-| Draw | `visible_row`, `place_of` for the cursor, `top_row` and `row_count` for a scroll bar |
+| Draw | `visible_row`, `joined_at`, `place_of` for the cursor, `top_row` and `row_count` for a scroll bar |
 | Resize and scroll | `resize`, `scroll_by`, `scroll_to`, `is_following` |
 | Select and copy | `position_at` for the mouse, `select`, `clear_selection`, `selection`, `selected_text` |
 | Mark prompts | `add_bookmark`, `bookmark`, `bookmark_before`, `bookmark_after` |
-| Find and read | `search`, `line_cells`, `start`, `end` |
+| Find and read | `search`, `line_cells`, `joined_at`, `start`, `end` |
 
 - **A position is a line's number and a column of the unwrapped line,** so any that you keep, such as
   your cursor or a search hit, is still right after a resize.
 - **A style is 64 bits of your own,** which come back in each cell. Gaps have style 0.
 - **The limits count lines and cells, and not rows,** so narrowing the window drops nothing. Choose
   both to fit in memory, since running out aborts. Ordinary output takes about 17 bytes a cell. The
-  worst that was measured is 72 a cell and 144 a line, and the room that one very long line or a very
-  narrow window needed is kept until the buffer is freed.
+  worst that was measured without joined code points is 72 a cell and 160 a line, and the room that
+  one very long line or a very narrow window needed is kept until the buffer is freed.
 - **A bad argument gives a `Problem`,** such as a control character, U+2028 or U+2029, a window
   under 2 columns wide, or a line that alone would be over the limit on cells. The exception is a
   `matching` that isn't one of its two constants, which aborts.
@@ -73,6 +73,39 @@ that this was written on, and it took in over 2 million such lines a second.
 overwrite can move every row below it. Replacing a million such cells one at a time took 0.3 s at 81
 columns, 3 s at 21, and over 100 s at 3. In runs of 4,000 it took 0.2 s even there.
 
+## Combining marks and joined emoji
+
+Write a code point with a `width` of 0, and it *joins* the character before it, even one from an
+earlier write to the same line. You decide what has width 0. It takes no column, its style is ignored,
+and it's wrapped, copied, found and overwritten with its character. The write is refused as a
+`bad_character` if it's a tab, if no character ends where it's written, or if it would be the 31st to
+join one character.
+
+**To draw a character,** shape its cell's `code` followed by what `joined_at` returns. That's borrowed,
+as a row's cells are. It works for any line that's kept, and a terminal that never writes width 0
+needn't call it.
+
+```c
+for (size_t x = 0; x < row.cells.size; x++) {
+  scrollback_Cell cell = row.cells.data[x];
+  if (cell.width == 0) continue;  // It's the right half of a wide character.
+  scrollback_Position position = {.line = row.start.line, .column = row.start.column + x};
+  scrollback_CharSlice joined = scrollback_Buffer_joined_at(buffer, &position);
+  draw_character(x, cell.style, cell.code, joined.data, joined.size);
+}
+```
+
+**Memory.** Each joined code point counts as one cell toward `max_cells`. Every line has 16 bytes for
+them, and one that has none needs no more. One that has any takes 24 more bytes for each column up to
+the furthest that was joined, about 64 for the line, and 32 to 144 for each character that has some.
+So for such text, allow about 40 bytes for each cell of the limit, in place of 17. The worst that was
+measured is 96 a cell, for one huge line with a mark at its end, and 272 for a line of one accented
+letter.
+
+**Time.** With 200,000 lines of 30 accented letters, a search took about 250 ms and a copy about
+200 ms, and it took in about 10 million code points a second, written one at a time. A resize never
+looks at them.
+
 ## What's proved
 
 These hold for every input, at any size.
@@ -81,20 +114,26 @@ These hold for every input, at any size.
 - A write leaves exactly the given characters and styles in the current line. Nothing else in it
   changes, except that a gap, or the half that's left of a wide character, becomes spaces. An erase
   removes just the characters from its column on.
+- A code point of width 0 joins the character that ends where it's written, after those that it has
+  already, and no character has more than 30. A character keeps its own until it's overwritten or
+  erased, and the space left from half of a wide one has none. `joined_at` returns just those.
+- Text leaves the same line whether it's written at once or in pieces cut anywhere, if none of those
+  writes is refused.
 - Only `end_line` ends a line. Nothing but that, a write or an erase changes the text.
-- A write is refused only for a bad character, a negative column, or a line that alone would be over
-  the limit on cells. Any call that's refused changes nothing, and its `Problem` names something
-  that was really wrong with it.
-- History stays within its limits. It's dropped in whole lines, oldest first and only when it has to
-  be, and a line that has ended never changes.
+- A write is refused only for a bad character, a negative column, or leaving a line that alone would
+  be over the limit on cells, and never as too long if it has a bad character. Any call that's refused
+  changes nothing, and its `Problem` names something that was really wrong with it.
+- History stays within its limits, with joined code points counted. It's dropped in whole lines,
+  oldest first and only when it has to be, and a line that has ended never changes.
 
 **Selecting and copying**
 - A resize never changes the text that the selection copies.
 - The selection is all of the selected cells that are still there, widened to whole characters, and
   no more. If those cells are written again, it has their new text. Once cleared, it stays cleared.
-- Copied text is exactly the selection's characters, with one line feed for each line that ends in
-  it. It has no other line break of any kind that Unicode knows, and no other control code but tab.
-  Invisible characters that aren't control codes, such as U+202E, are copied as they were written.
+- Copied text is exactly the selection's characters, each with all of its code points, and one line
+  feed for each line that ends in it. It has no other line break of any kind that Unicode knows, and
+  no other control code but tab. Invisible characters that aren't control codes, such as U+202E, are
+  copied as they were written.
 - A row's highlight is on just the cells that are copied.
 
 **Rows**
@@ -110,9 +149,9 @@ These hold for every input, at any size.
 **Bookmarks and search**
 - A bookmark stays put unless its line is marked again, and is gone exactly when that line is dropped.
   It's shown on the row that it's in, and the previous and next prompts are the nearest that are kept.
-- Each search hit is the query's text, in one of the lines that were asked for. Hits are in order and
-  don't overlap, and none is missed: any other match starts inside a hit. A match may cross a wrap,
-  but not the end of a line.
+- Each search hit is whole characters whose code points are exactly the query's, in one of the lines
+  that were asked for. Hits are in order and don't overlap, and none is missed: any other match starts
+  inside a hit. A match may cross a wrap, but not the end of a line.
 
 No argument can put an index or a sum out of range, or make a call loop forever.
 
@@ -128,14 +167,14 @@ under that heading. A header from `stet build`, which proves nothing, lists ever
 
 - They're about the Stet source. They trust Stet's compiler and runtime, and that your C follows the
   rules at the top of the header.
-- A character's width is whatever the terminal says it is.
+- A code point's width is whatever the terminal says it is.
 - Ignoring case means Unicode's simple case folding, as Stet's `unicode` package gives it.
 - They say nothing about time or memory.
 
 ## What's only tested
 
 - The C interface, by the programs in hosts/c, which also run a large history and very long lines.
-- The demo, including where its carriage returns go.
+- The demo, including where its carriage returns go and what it gives a width of 0.
 
 Whole sessions are also compared with a plain model, in tiny windows and at a real terminal's size.
 

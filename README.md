@@ -103,8 +103,8 @@ measured is 96 a cell, for one huge line with a mark at its end, and 272 for a l
 letter.
 
 **Time.** With 200,000 lines of 30 accented letters, a search took about 250 ms and a copy about
-200 ms, and it took in about 10 million code points a second, written one at a time. A resize never
-looks at them.
+200 ms, on a machine where plain text took 90 and 70. It took in about 10 million code points a second,
+written one at a time. A resize never looks at them.
 
 ## What's proved
 

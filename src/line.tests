@@ -9,6 +9,9 @@ fn line_of(text: Str, style: u64 = 0) -> Line {
 }
 
 fn overwritten(text: Str, column: Size, replacement: Str) -> Text {
+  require Line.new().can_write(0, characters(text))
+  require line_of(text).can_write(column, characters(replacement))
+
   var line = line_of(text)
   line.overwrite(column, characters(replacement))
   full_picture(line)

@@ -1,14 +1,18 @@
 # Notes
 
 ## Open questions about the spec
-None.
+- **May clearing the scrollback cut a wrapped line?** The ticket asks it to remove every row above the
+  window, but SPEC.md drops history only in whole lines (rule 4). They clash when the window's top row
+  is partway through a line. For now that line is kept whole, so its rows above the window can still
+  be shown, copied and found, **even if they're private.** To remove them, rules 4, 5 and 8 would
+  have to allow a line that has lost its start.
 
 ## Rules that must always hold
 1. Resizing never changes the text that my selection copies.
 2. A wide character is never split: not between rows, not by an overwrite, and not by a selection.
 3. Copied text has a line break only where a line ended, and never where it wrapped.
-4. History stays within its limits by dropping whole lines, oldest first, and no more than it must.
-   Each joined code point counts as one cell, for as long as it's kept.
+4. History is dropped only in whole lines, oldest first. It stays within its limits, and loses no more
+   than it must unless I clear it. Each joined code point counts as one cell, for as long as it's kept.
 5. A bookmark stays with its line, and says that it's gone exactly when that line has been dropped.
 6. The rows show all of the text, once and in order, and none is wider than the window.
 7. What I was reading stays on the screen when the window is resized or more output arrives.
@@ -19,10 +23,15 @@ None.
     parts them, or moves one to another character.
 12. Text leaves the same line whether it's written at once or in pieces cut anywhere, if none of
     those writes is refused.
+13. Clearing the scrollback never changes what the window shows.
+14. Text that was removed can never be shown, copied or found again, whatever is resized or scrolled.
 
 ## Other rules that a user would notice
 - When the line being read is dropped, the window shows the oldest line, and doesn't follow output.
 - A resize never starts or stops following the output, even if it brings the last row into view.
+- Clearing the scrollback drops each line that's wholly above the window, wherever that's scrolled to,
+  and returns how many rows they took. It never starts or stops following the output.
+- Cleared lines are like any that were dropped. Line numbers, bookmark ids and the limits carry on.
 - A selection stays on its cells. If they're overwritten, or erased and written again, it copies the
   new text. If some of its lines are dropped, it copies the rest.
 - Copied text keeps a line's trailing spaces, if the terminal wrote them.

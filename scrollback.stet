@@ -67,13 +67,16 @@ pub type Buffer {
 }
   // **Bounded.** The history is within its limits.
   claim @history.is_within_limits()
-  // Proved of each function that edits a buffer: whole lines are dropped, oldest first and only to
-  // stay within the limits, and no line that has ended ever changes.
-  claim every method {
-    @history.continues(old @history) and @history.dropped_only_what_it_had_to(old @history)
+  // Proved of each function that edits a buffer: whole lines are dropped, oldest first, and never
+  // come back, and no line that has ended ever changes.
+  claim every method { @history.continues(old @history) }
+  // Proved of each function that edits a buffer: only clearing drops more than the limits need.
+  claim every method except [clear_scrollback] {
+    @history.dropped_only_what_it_had_to(old @history)
   }
-  // **Text.** Proved of each function that edits a buffer: only writing changes the text.
-  claim every method except [append, overwrite, erase_from, end_line] {
+  // **Text.** Proved of each function that edits a buffer: only writing and clearing change the
+  // text.
+  claim every method except [append, overwrite, erase_from, end_line, clear_scrollback] {
     identical(@history, old @history)
   }
   // **Bookmarks.** Those that aren't gone are in lines that are kept.
@@ -203,6 +206,18 @@ export fn Buffer.end_line(edit self) {
   @history.end_line()
   @layout.add_line(@history)
   @bookmarks.forget_lines_before(@history.first_line)
+}
+
+// Drops every line that's wholly above the window, wherever that's scrolled to, and returns how
+// many rows they took. What the window shows doesn't change. A line is never cut, so if the
+// window's top row is partway through one, all of that line stays, and `top_row` isn't 0
+// afterwards.
+export fn Buffer.clear_scrollback(edit self) -> Int {
+  rows_before = @layout.row_count()
+  @history.drop_lines_before(@layout.start(@top_row()).line)
+  @layout.forget_dropped(@history)
+  @bookmarks.forget_lines_before(@history.first_line)
+  rows_before - @layout.row_count()
 }
 
 // Rewraps the history for a window of a new size.

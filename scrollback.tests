@@ -429,3 +429,101 @@ test "a joined emoji is wrapped, selected and overwritten as one character" {
   _ = buffer.overwrite(3, characters("x"))
   expect buffer.last_line() == "ab xc"
 }
+
+const six_lines = "one\ntwo\nthree\nfour\nfive\nsix"
+
+test "clearing removes the rows above the window for good" {
+  var buffer = buffer_of(six_lines, 10, 3)
+  expect buffer.clear_scrollback() == 3
+  expect buffer.screen() == ["four", "five", "six"] and buffer.is_following()
+  expect buffer.start() == at(3, 0) and buffer.row_count() == 3 and buffer.line_cells(2) is none
+  expect buffer.search("o", :exact, 0, Int.max_value()).map(hit => hit.start) == [at(3, 1)]
+  expect buffer.clear_scrollback() == 0
+  buffer.resize(10, 6)
+  expect buffer.screen() == ["four", "five", "six"]
+}
+
+test "clearing counts rows, and not lines" {
+  var buffer = buffer_of("abcdefghijklmnopqrstuvwxy\n日本語\nok\n$", 10, 3)
+  expect buffer.clear_scrollback() == 3 and buffer.start() == at(1, 0)
+}
+
+test "cleared bookmarks are gone, and their ids aren't used again" {
+  var buffer = buffer_of("", 10, 3)
+  for text in ["one\ntwo\n", "three\nfour\n", "five\nsix"] {
+    _ = buffer.add_bookmark(0)
+    buffer.print(text)
+  }
+
+  expect buffer.clear_scrollback() == 3
+  expect buffer.bookmark(0) == :gone and buffer.bookmark(1) == :gone
+  expect buffer.bookmark(2) == :at(at(4, 0)) and buffer.bookmark_before(4) is none
+  expect buffer.add_bookmark(0) == 3 and buffer.bookmark(3) == :at(at(5, 0))
+}
+
+test "a selection keeps just the part that wasn't cleared" {
+  var buffer = buffer_of(six_lines, 10, 3)
+  buffer.select(at(1, 1), at(4, 2))
+  expect buffer.clear_scrollback() == 3
+  expect buffer.selected_text() == "four\nfi"
+}
+
+test "a selection that was all cleared is gone" {
+  var buffer = buffer_of(six_lines, 10, 3)
+  buffer.select(at(0, 0), at(2, 3))
+  expect buffer.clear_scrollback() == 3
+  expect buffer.selection() is none and buffer.selected_text() == ""
+}
+
+test "clearing a window that's scrolled back keeps the rows below it, and doesn't move it" {
+  var buffer = buffer_of(six_lines, 10, 3)
+  buffer.scroll_by(-2)
+  expect buffer.clear_scrollback() == 1 and buffer.row_count() == 5
+  buffer.print("\nseven")
+  expect buffer.screen() == ["two", "three", "four"] and not buffer.is_following()
+}
+
+test "clearing with nothing above the window changes nothing" {
+  var buffer = buffer_of("", 10, 3)
+  expect buffer.clear_scrollback() == 0
+  buffer.print("one\ntwo")
+  expect buffer.clear_scrollback() == 0 and buffer.screen() == ["one", "two"]
+}
+
+test "what was cleared no longer counts toward the limit on cells" {
+  var buffer = Buffer.new(Limits { max_lines: 100, max_cells: 10 }, 10, 3)
+  buffer.print("e{acute}e{acute}\nab\ncd\nef")
+  expect buffer.clear_scrollback() == 1
+  buffer.print("ghij")
+  expect buffer.start().line == 1
+  buffer.print("k")
+  expect buffer.start().line == 2
+}
+
+test "clearing keeps all of a line that's partly in the window" {
+  var buffer = buffer_of("one\nabcdefghijklmnopqrstuvwxy\nok\n$", 10, 3)
+  expect buffer.clear_scrollback() == 1 and buffer.screen() == ["uvwxy", "ok", "$"]
+  expect buffer.start() == at(1, 0) and buffer.top_row() == 2
+  expect picture(try buffer.line_cells(1)) == "abcdefghijklmnopqrstuvwxy"
+  expect buffer.clear_scrollback() == 0
+
+  // It can be cleared once it has left the window.
+  buffer.end_line()
+  expect buffer.clear_scrollback() == 3 and buffer.start() == at(2, 0)
+}
+
+test "a current line that's taller than the window can still be overwritten after clearing" {
+  var buffer = buffer_of("one\nabcdefg", 2, 2)
+  expect buffer.clear_scrollback() == 2 and buffer.screen() == ["ef", "g"]
+  expect buffer.overwrite(0, characters("日")) == 2
+  buffer.resize(10, 2)
+  expect buffer.screen() == ["日>cdefg"]
+}
+
+test "clearing keeps the whole window when a resize has left the reading position inside it" {
+  var buffer = buffer_of(six_lines, 10, 1)
+  buffer.scroll_to(at(4, 0))
+  buffer.resize(10, 4)
+  expect buffer.clear_scrollback() == 2
+  expect buffer.screen() == ["three", "four", "five", "six"] and not buffer.is_following()
+}

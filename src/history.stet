@@ -209,6 +209,12 @@ pub fn History.end_line(edit self) {
   if @ended.size >= @limits.max_lines { @drop_oldest() }
 }
 
+pub fn History.drop_lines_before(edit self, line: Int) {
+  proved require @has_line(line)
+
+  while @first_line < line { @drop_oldest() }
+}
+
 fn History.drop_oldest(edit self) {
   proved require @ended.size > 0  // So the panic below is never reached.
 

@@ -246,7 +246,8 @@ fn Layout.move_rows(edit self, history: History, first: Int, last: Int) {
   }
 }
 
-fn Layout.forget_dropped(edit self, history: History) {
+// Catches up after lines were dropped.
+pub fn Layout.forget_dropped(edit self, history: History) {
   proved require @covers(history, history.current_line) and @are_kept_rows_right(history)
   claim @fits(history) and @width == old @width
 

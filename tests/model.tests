@@ -143,6 +143,13 @@ pub fn Model.scroll_by(edit self, count: Int) {
   }
 }
 
+// Drops lines for as long as all of their rows are above the window, and counts those rows.
+pub fn Model.clear_scrollback(edit self) -> Int {
+  (rows, top) = (@rows(), @top())
+  while rows[top..].all(row => row.start.line != @oldest) { @oldest += 1 }
+  rows.count(row => row.start.line < @oldest)
+}
+
 pub fn Model.add_bookmark(edit self, column: Int) -> Int {
   line = @current()
   @bookmarks.retain(bookmark => bookmark.line != line)

@@ -18,6 +18,7 @@ type Step =
   | scroll_to(Small, Small)
   | select(Small, Small, Small, Small)
   | add_bookmark(Small)
+  | clear_scrollback
 
 // The numbers from 10 on have width 0, and the other odd ones are wide. Each number has its own
 // code, and a style that uses the high bits too.
@@ -51,6 +52,13 @@ fn append(edit buffer: Buffer, edit model: Model, characters: [Character]) {
   } else {
     buffer.append(characters)
   }
+}
+
+// All that each of the window's rows says, with its cells copied out of the buffer.
+fn window_of(buffer: Buffer) -> List<Text> {
+  var rows = List<Text>()
+  while buffer.visible_row(rows.size) is some(row) { rows.push("{row}") }
+  rows
 }
 
 // `scale` multiplies each of the step's sizes and distances.
@@ -91,6 +99,11 @@ fn take_step(edit buffer: Buffer, edit model: Model, step: Step, scale: Int) {
     }
     :add_bookmark(column) => {
       expect buffer.add_bookmark(column * scale) == model.add_bookmark(column * scale)
+    }
+    :clear_scrollback => {
+      shown = window_of(buffer)
+      expect buffer.clear_scrollback() == model.clear_scrollback()
+      expect window_of(buffer) == shown
     }
   }
 }
@@ -235,4 +248,17 @@ test "a buffer agrees with the model at the size of a real terminal" {
   var rng = random.new(u64(seed))
   steps = List.filled_by(500, _ => random_step(edit rng))
   run_session(Limits { max_lines: 25 + 10 * seed, max_cells: 6000 }, steps, scale: 20)
+}
+
+// The sessions above never clear, so that their histories stay full.
+test "a buffer agrees with the model through long sessions that clear the scrollback" {
+  set_time_limit(120s)
+  seed = each(0..20)
+  var rng = random.new(u64(seed))
+  steps = List.filled_by(400, _ => {
+    if rng.below(15) == 0 { Step.clear_scrollback } else { random_step(edit rng) }
+  })
+
+  scale = 1 + seed % 3
+  run_session(Limits { max_lines: 4 + seed, max_cells: (30 + 4 * seed) * scale }, steps, scale)
 }

@@ -143,6 +143,13 @@ static void find(Terminal *terminal, const char *query) {
   scrollback_drop_SpanList(&hits.ok);
 }
 
+// The "Clear scrollback" command. It keeps the last screenful, wherever the user had scrolled to, and
+// returns how many rows it removed. The cursor's line is never removed, so the cursor is still right.
+static int64_t clear_scrollback(Terminal *terminal) {
+  scrollback_Buffer_scroll_by(&terminal->buffer, INT64_MAX);
+  return scrollback_Buffer_clear_scrollback(&terminal->buffer);
+}
+
 static void report(const Terminal *terminal, const char *name, int64_t id) {
   scrollback_Bookmark bookmark = scrollback_Buffer_bookmark(&terminal->buffer, id);
   if (bookmark.kind == scrollback_Bookmark_at) printf("The %s prompt is in line %d.\n", name, (int)bookmark.at.line);
@@ -180,6 +187,18 @@ int main(void) {
   resize(&terminal, 12);
   find(&terminal, "ครับ from the CAFE\u0301, \U0001f469\u200d\U0001f4bb");
   draw(&terminal, "At 12 columns, after a search for marks and a joined emoji:");
+
+  resize(&terminal, 30);
+  feed(&terminal, U"cat password.txt\nhunter2\n");
+  int64_t kept = prompt(&terminal);
+  feed(&terminal, U"seq 3\n1\n2\n3\n");
+  prompt(&terminal);
+  find(&terminal, "hunter2");
+  draw(&terminal, "After printing something private, and searching for it:");
+  printf("Clearing the scrollback removes %d rows.\n", (int)clear_scrollback(&terminal));
+  find(&terminal, "hunter2");
+  draw(&terminal, "After clearing, and searching again:");
+  report(&terminal, "top", kept);
   scrollback_drop_Buffer(&terminal.buffer);
   return 0;
 }

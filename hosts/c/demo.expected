@@ -32,3 +32,21 @@ At 12 columns, after a search for marks and a joined emoji:
   | the café,  \
   |👩‍💻!         |
 The selection copies "ครับ from the café, 👩‍💻".
+
+After printing something private, and searching for it:
+* |$ cat password.txt            |
+  |hunter2                       |
+* |$ seq 3                       |
+  |1                             |
+  |2                             |
+The selection copies "hunter2".
+Clearing the scrollback removes 5 rows.
+
+After clearing, and searching again:
+* |$ seq 3                       |
+  |1                             |
+  |2                             |
+  |3                             |
+* |$                             |
+The selection copies "".
+The top prompt is in line 15.

@@ -59,6 +59,20 @@ static void test_joined(void) {
   check_text(4, U"\U0001f469\u200d\U0001f4bbc\rx", "x c");
 }
 
+// The command keeps the last screenful even if the user had scrolled back, and output goes on from
+// where the cursor was.
+static void test_clearing(void) {
+  Terminal terminal = new_terminal(4);
+  feed(&terminal, U"1\n2\n3\n4\n5\nabcdef\r");
+  scrollback_Buffer_scroll_by(&terminal.buffer, -2);
+  CHECK(clear_scrollback(&terminal) == 2 && scrollback_Buffer_is_following(&terminal.buffer));
+  feed(&terminal, U"X");
+  scrollback_Text text = finish(&terminal);
+  const char *expected = "3\n4\n5\nabcdXf";
+  CHECK(text.size == strlen(expected) && memcmp(text.data, expected, text.size) == 0);
+  scrollback_drop_Text(&text);
+}
+
 // Plays a word that has a character for each bit of `bits` below its highest 1. A 1 is wide.
 static void feed_word(Terminal *terminal, unsigned bits, char32_t narrow, char32_t wide) {
   for (; bits > 1; bits >>= 1) feed(terminal, (char32_t[]){bits & 1 ? wide : narrow, 0});
@@ -98,4 +112,5 @@ int main(void) {
   }
   test_carriage_return();
   test_joined();
+  test_clearing();
 }

@@ -66,6 +66,12 @@ static void many_lines(void) {
   CHECK(after.size == before.size && memcmp(after.data, before.data, after.size) == 0);
   lap("resize to 2 columns, and copy again");
 
+  // Each line has 30 rows, so the last screenful is the empty current line and parts of two more.
+  scrollback_Buffer_scroll_by(&buffer, INT64_MAX);
+  CHECK(scrollback_Buffer_clear_scrollback(&buffer) == (LINES - 2) * 30);
+  CHECK(count_hits(&buffer, "EF日") == 2 && !scrollback_Buffer_bookmark_after(&buffer, 0).is_some);
+  lap("clear them");
+
   scrollback_drop_Text(&before);
   scrollback_drop_Text(&after);
   scrollback_drop_Buffer(&buffer);
@@ -93,6 +99,9 @@ static void one_long_line(void) {
   query[sizeof query - 2] = 'b';
   CHECK(count_hits(&buffer, query) == 0);
   lap("search it twice for 1,000,000 characters");
+
+  for (int i = 0; i < 1000000; i++) CHECK(scrollback_Buffer_clear_scrollback(&buffer) == 0);
+  lap("clear the scrollback 1,000,000 times, which keeps it");
 
   for (int i = LONG_LINE_CELLS - 1; i >= 0; i--) CHECK_OK(scrollback_Buffer_erase_from(&buffer, i));
   CHECK(scrollback_Buffer_row_count(&buffer) == 1);
@@ -143,6 +152,9 @@ static void many_joined_lines(void) {
   scrollback_Text text = copy_all(&buffer);
   CHECK(text.size == LINES * (30 * 3 + 1));
   lap("copy them");
+
+  CHECK(scrollback_Buffer_clear_scrollback(&buffer) == 3 * (LINES - 17));
+  lap("clear them");
   scrollback_drop_Text(&text);
   scrollback_drop_Buffer(&buffer);
 }

@@ -156,6 +156,20 @@ static void test_joining(void) {
   scrollback_drop_Buffer(&buffer);
 }
 
+static void test_clearing(void) {
+  scrollback_Buffer buffer = new_buffer(10, 100, 3, 2);
+  CHECK(scrollback_Buffer_clear_scrollback(&buffer) == 0);
+  print(&buffer, U"secret\nab日本\n$");
+  scrollback_Position start = scrollback_Buffer_start(&buffer), end = scrollback_Buffer_end(&buffer);
+  CHECK_OK(scrollback_Buffer_select(&buffer, &start, &end));
+
+  // The second line is partly in the window, so all of it stays.
+  CHECK(scrollback_Buffer_clear_scrollback(&buffer) == 2 && scrollback_Buffer_top_row(&buffer) == 2);
+  CHECK(shows(&buffer, 0, U"本>") && shows(&buffer, 1, U"$") && copies(&buffer, "ab日本\n$"));
+  CHECK(!scrollback_Buffer_line_cells(&buffer, 0).is_some);
+  scrollback_drop_Buffer(&buffer);
+}
+
 int main(void) {
   test_rewrapping();
   test_bad_writes();
@@ -164,4 +178,5 @@ int main(void) {
   test_bookmarks();
   test_searching();
   test_joining();
+  test_clearing();
 }

@@ -213,11 +213,78 @@ export fn Buffer.end_line(edit self) {
 // window's top row is partway through one, all of that line stays, and `top_row` isn't 0
 // afterwards.
 export fn Buffer.clear_scrollback(edit self) -> Int {
+  spec top = (old self).position_at(Place { row: 0, column: 0 })
+
+  // **All that it can.** The history starts with the line that's in the window's top row.
+  claim @start() == Position { line: top.line, column: 0 }
+  claim (@top_row() == 0) == (top.column == 0)
+  claim result == (old self).row_count() - @row_count()
+    and result == (old self).top_row() - @top_row()
+  claim if (old self).top_row() == 0 { result == 0 }
+  claim if result == 0 { @start() == (old self).start() }
+
+  // **Same window.** Each row keeps its cells, its highlight and its bookmark.
+  claim every index: Int { @visible_row(index) == (old self).visible_row(index) }
+  claim @is_following() == (old self).is_following()
+  claim @layout.width == old @layout.width and @height == old @height
+
+  // **Same text.** No line that's left changes, not even the current one.
+  claim @end() == (old self).end()
+  claim every line in @start().line..@end().line + 1 {
+    identical(@history.line(line), (old @history).line(line))
+  }
+
+  proof layouts.rows_are_in_order(@layout)
   rows_before = @layout.row_count()
   @history.drop_lines_before(@layout.start(@top_row()).line)
   @layout.forget_dropped(@history)
   @bookmarks.forget_lines_before(@history.first_line)
+  prove @layout.is_end_of(old @layout)
+  prove @top_row() == (old self).top_row() - (rows_before - @row_count())
+  prove @history.continues(old @history) and @end() == (old self).end()
+  prove identical(@current(), (old self).current())
+  prove @bookmarks.are_what_is_left_of(old @bookmarks, @start().line)
+  prove every index: Int { @visible_row(index) == (old self).visible_row(index) } by {
+    row_is_unchanged(old self, self, index)
+  }
+
   rows_before - @layout.row_count()
+}
+
+// Dropping lines above the window changes nothing about a row that's in it.
+proof fn row_is_unchanged(earlier: Buffer, later: Buffer, index: Int) {
+  spec dropped = earlier.row_count() - later.row_count()
+
+  require later.layout.is_end_of(earlier.layout) and later.top_row() == earlier.top_row() - dropped
+  require later.height == earlier.height and later.selected == earlier.selected
+  require later.history.continues(earlier.history) and later.end() == earlier.end()
+  require identical(later.current(), earlier.current())
+  require later.bookmarks.are_what_is_left_of(earlier.bookmarks, later.start().line)
+
+  claim later.visible_row(index) == earlier.visible_row(index)
+
+  if earlier.visible_row(index) is some(was) and later.visible_row(index) is some(row) {
+    prove row.start == was.start and row.wraps == was.wraps
+    prove row.cells == was.cells
+    prove row.selected_from == was.selected_from and row.selected_to == was.selected_to
+    prove row.bookmark == was.bookmark
+  }
+}
+
+// **Gone for good.** A line that's been cleared, or dropped in any other way, is never read, shown,
+// selected or found again. Every call meets this `require`, and so does any series of them.
+pub proof fn dropped_lines_stay_gone(earlier: Buffer, later: Buffer, line: Int) {
+  require later.history.continues(earlier.history) and line < earlier.start().line
+  claim later.line_cells(line) is none
+  claim every column: Int { later.joined_at(Position { line, column }).is_empty() }
+  claim every index: Int {
+    if later.visible_row(index) is some(row) { row.start.line > line }
+  }
+
+  claim if later.selection() is some(span) { span.start.line > line }
+  claim every span: Span, keys: [Char], matching: Matching {
+    if is_match(later.history, span, keys, matching) { span.start.line > line }
+  }
 }
 
 // Rewraps the history for a window of a new size.

@@ -211,8 +211,14 @@ pub fn History.end_line(edit self) {
 
 pub fn History.drop_lines_before(edit self, line: Int) {
   proved require @has_line(line)
+  claim @first_line == line and @current_line == old @current_line and @continues(old self)
+  claim identical(@current, old @current) and @cell_count() <= (old self).cell_count()
 
-  while @first_line < line { @drop_oldest() }
+  while @first_line < line {
+    decreases @ended.size
+
+    @drop_oldest()
+  }
 }
 
 fn History.drop_oldest(edit self) {

@@ -73,6 +73,12 @@ pub spec fn Layout.fits_but_for_edit(self, history: History, first: Int, last: I
   }
 }
 
+// Says that these are the last rows of `earlier`, and that they start where they did.
+pub spec fn Layout.is_end_of(self, earlier: Layout) -> Bool {
+  dropped = earlier.starts.size - @starts.size
+  dropped >= 0 and every row in 0..@starts.size { @starts[row] == earlier.starts[dropped + row] }
+}
+
 pub proof fn rows_are_in_order(layout: Layout) { claim is_in_order(layout.starts) }
 
 // Returns the column after the row that begins at `start`. A wide character that would hang over
@@ -250,8 +256,10 @@ fn Layout.move_rows(edit self, history: History, first: Int, last: Int) {
 pub fn Layout.forget_dropped(edit self, history: History) {
   proved require @covers(history, history.current_line) and @are_kept_rows_right(history)
   claim @fits(history) and @width == old @width
+  claim @is_end_of(old self)
 
   while @starts[0].line < history.first_line {
+    invariant @is_end_of(old self)
     invariant @starts.size > 0 and @starts[@starts.size - 1].line == history.current_line
     invariant @starts[0].line < history.first_line or @starts[0] == history.start()
     invariant every row in 1..@starts.size { may_follow(@starts[row - 1], @starts[row]) }

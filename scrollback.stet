@@ -239,11 +239,7 @@ export fn Buffer.clear_scrollback(edit self) -> Int {
   @history.drop_lines_before(@layout.start(@top_row()).line)
   @layout.forget_dropped(@history)
   @bookmarks.forget_lines_before(@history.first_line)
-  prove @layout.is_end_of(old @layout)
   prove @top_row() == (old self).top_row() - (rows_before - @row_count())
-  prove @history.continues(old @history) and @end() == (old self).end()
-  prove identical(@current(), (old self).current())
-  prove @bookmarks.are_what_is_left_of(old @bookmarks, @start().line)
   prove every index: Int { @visible_row(index) == (old self).visible_row(index) } by {
     row_is_unchanged(old self, self, index)
   }

@@ -48,6 +48,7 @@ Each name begins with `scrollback_Buffer_`.
 | Write | `append`, `overwrite`, `erase_from`, `end_line` |
 | Draw | `visible_row`, `joined_at`, `place_of` for the cursor, `top_row` and `row_count` for a scroll bar |
 | Resize and scroll | `resize`, `scroll_by`, `scroll_to`, `is_following` |
+| Clear the scrollback | `clear_scrollback` |
 | Select and copy | `position_at` for the mouse, `select`, `clear_selection`, `selection`, `selected_text` |
 | Mark prompts | `add_bookmark`, `bookmark`, `bookmark_before`, `bookmark_after` |
 | Find and read | `search`, `line_cells`, `joined_at`, `start`, `end` |
@@ -72,6 +73,28 @@ that this was written on, and it took in over 2 million such lines a second.
 **Overwrite in long runs, and not a character at a time.** In a line that's all wide characters, one
 overwrite can move every row below it. Replacing a million such cells one at a time took 0.3 s at 81
 columns, 3 s at 21, and over 100 s at 3. In runs of 4,000 it took 0.2 s even there.
+
+## Clearing the scrollback
+
+`clear_scrollback` removes the history above the window, and returns how many rows it removed. It
+can't fail, and never changes what the window shows or whether it follows the output. Rows in the
+window and below it stay, so to keep only the last screenful, scroll to the bottom first:
+
+```c
+scrollback_Buffer_scroll_by(buffer, INT64_MAX);
+int64_t removed = scrollback_Buffer_clear_scrollback(buffer);
+```
+
+What's removed is like any history that was dropped. Its bookmarks are gone, a selection keeps the
+part that's left, a search doesn't find it, and it no longer counts toward the limits. Line numbers and
+bookmark ids carry on, so those that you've kept still mean what they did. Clearing 200,000 lines of 60
+cells took about 30 ms.
+
+- **A line is never cut.** If the window's top row is partway through a wrapped line, all of that line
+  stays, and its rows above the window can still be scrolled to, copied and found. They aren't in the
+  count, and `top_row` then says how many there are. It's 0 otherwise. To remove such a line, clear
+  again once all of it is above the window.
+- **Memory is freed, and not wiped,** so removed text may still be in a core dump.
 
 ## Combining marks and joined emoji
 
@@ -119,12 +142,20 @@ These hold for every input, at any size.
   erased, and the space left from half of a wide one has none. `joined_at` returns just those.
 - Text leaves the same line whether it's written at once or in pieces cut anywhere, if none of those
   writes is refused.
-- Only `end_line` ends a line. Nothing but that, a write or an erase changes the text.
+- Only `end_line` ends a line. Nothing but that, a write, an erase or clearing the scrollback changes
+  the text.
 - A write is refused only for a bad character, a negative column, or leaving a line that alone would
   be over the limit on cells, and never as too long if it has a bad character. Any call that's refused
   changes nothing, and its `Problem` names something that was really wrong with it.
 - History stays within its limits, with joined code points counted. It's dropped in whole lines,
-  oldest first and only when it has to be, and a line that has ended never changes.
+  oldest first and only when it has to be or is cleared, and a line that has ended never changes.
+
+**Clearing the scrollback**
+- It removes exactly the lines that are wholly above the window, and returns how many rows they took.
+  The limits, the lines that are left and their numbers don't change.
+- Each row of the window keeps its text, highlight and bookmark, and the window follows the output
+  exactly if it did before.
+- A line that was removed is never read, shown, selected or found again, whatever calls come after.
 
 **Selecting and copying**
 - A resize never changes the text that the selection copies.

@@ -137,30 +137,33 @@ These hold for every input, at any size.
 - A write leaves exactly the given characters and styles in the current line. Nothing else in it
   changes, except that a gap, or the half that's left of a wide character, becomes spaces. An erase
   removes just the characters from its column on.
-- A code point of width 0 joins the character that ends where it's written, after those that it has
-  already, and no character has more than 30. A character keeps its own until it's overwritten or
-  erased, and the space left from half of a wide one has none. `joined_at` returns just those.
+- A code point of width 0 joins the character that ends where it's written, after any that joined it
+  before. No character has more than 30.
+- A character keeps its joined code points until it's overwritten or erased, and `joined_at` returns
+  exactly those. The space that's left from half of a wide character has none.
 - Text leaves the same line whether it's written at once or in pieces cut anywhere, if none of those
   writes is refused.
-- Only `end_line` ends a line. Nothing but that, a write, an erase or clearing the scrollback changes
-  the text.
+- The text changes only when you write, erase, end a line or clear the scrollback. Only `end_line`
+  ends a line, and a line that has ended never changes.
 - A write is refused only for a bad character, a negative column, or leaving a line that alone would
-  be over the limit on cells, and never as too long if it has a bad character. Any call that's refused
-  changes nothing, and its `Problem` names something that was really wrong with it.
+  be over the limit on cells. It's called too long only if nothing else is wrong with it.
+- Any call that's refused changes nothing, and its `Problem` names something that was really wrong.
 - History stays within its limits, with joined code points counted. It's dropped in whole lines,
-  oldest first and only when it has to be or is cleared, and a line that has ended never changes.
+  oldest first, and only to stay within a limit or because you cleared the scrollback.
 
 **Clearing the scrollback**
 - It removes exactly the lines that are wholly above the window, and returns how many rows they took.
-  The limits, the lines that are left and their numbers don't change.
-- Each row of the window keeps its text, highlight and bookmark, and the window follows the output
-  exactly if it did before.
+  **A line that wraps into the window stays whole,** so its rows above the window can still be read.
+- The limits, the lines that are left and their numbers don't change.
+- Each row of the window keeps its text, highlight and bookmark. Clearing never starts or stops
+  following the output.
 - A line that was removed is never read, shown, selected or found again, whatever calls come after.
 
 **Selecting and copying**
 - A resize never changes the text that the selection copies.
 - The selection is all of the selected cells that are still there, widened to whole characters, and
-  no more. If those cells are written again, it has their new text. Once cleared, it stays cleared.
+  no more. If those cells are written again, it has their new text.
+- After `clear_selection`, nothing is selected until you select again.
 - Copied text is exactly the selection's characters, each with all of its code points, and one line
   feed for each line that ends in it. It has no other line break of any kind that Unicode knows, and
   no other control code but tab. Invisible characters that aren't control codes, such as U+202E, are
@@ -174,17 +177,19 @@ These hold for every input, at any size.
 - `position_at` gives the cell under the mouse, or the end of its row if there's none. `place_of`
   gives a position's row and column. Both hold for rows above and below the window too.
 - After you scroll back, the place that you scrolled to stays on the screen through resizes and new
-  output, for as long as its line is kept. A window that follows the output shows the last row. Any
-  scroll that ends at the bottom follows the output, even one to a search hit in the last screenful.
+  output, for as long as its line is kept.
+- A window that follows the output shows the last row. A scroll that ends at the bottom makes it
+  follow, even a scroll to a search hit in the last screenful. Scrolling by 0 rows changes nothing.
 
 **Bookmarks and search**
 - A bookmark stays put unless its line is marked again, and is gone exactly when that line is dropped.
   It's shown on the row that it's in, and the previous and next prompts are the nearest that are kept.
-- Each search hit is whole characters whose code points are exactly the query's, in one of the lines
-  that were asked for. Hits are in order and don't overlap, and none is missed: any other match starts
-  inside a hit. A match may cross a wrap, but not the end of a line.
+- Each search hit is whole characters, in one of the lines that you asked for. Their code points are
+  exactly the query's, apart from case if you ignore that. A hit may cross a wrap, but not a line's end.
+- Hits are in order and don't overlap. A match is left out only if it starts inside a hit.
 
-No argument can put an index or a sum out of range, or make a call loop forever.
+No argument can put an index or a sum out of range, or make a call loop forever. The exception is
+counting lines, bookmarks and code points: that those counts fit in 63 bits is checked at run time.
 
 ### Why the header says "not proved"
 
@@ -200,13 +205,14 @@ under that heading. A header from `stet build`, which proves nothing, lists ever
   rules at the top of the header.
 - A code point's width is whatever the terminal says it is.
 - Ignoring case means Unicode's simple case folding, as Stet's `unicode` package gives it.
-- They say nothing about time or memory.
+- They say nothing about time or memory, and running out of memory aborts.
 
 ## What's only tested
 
 - The C interface, by the programs in hosts/c, which also run a large history and very long lines.
 - The demo, including where its carriage returns go and what it gives a width of 0.
+- That the window keeps its size until you resize it. The rules for rows are proved for whatever size
+  the buffer holds.
+- That a character can take as many as 30 joined code points. It's proved that none gets more.
 
 Whole sessions are also compared with a plain model, in tiny windows and at a real terminal's size.
-
-One thing is checked at run time: that the counts of lines and bookmarks fit in 63 bits.

@@ -126,6 +126,41 @@ test "scrolling to the end follows the output, and scrolling past it is refused"
   expect buffer.screen() == ["c"] and buffer.is_following()
 }
 
+const six_lines = "one\ntwo\nthree\nfour\nfive\nsix"
+
+test "a hit in the last screenful stays on the screen through output and a resize" {
+  var buffer = buffer_of(six_lines, 10, 3)
+  buffer.scroll_to(at(0, 0))
+  buffer.scroll_to(at(3, 0))
+  expect buffer.screen() == ["four", "five", "six"] and not buffer.is_following()
+  buffer.print("\nseven")
+  expect buffer.screen() == ["four", "five", "six"]
+  buffer.resize(3, 3)
+  expect buffer.screen() == ["fou", "r", "fiv"]
+}
+
+test "output moves a held position up the window, but no further than the top row" {
+  var buffer = buffer_of(six_lines, 10, 3)
+  buffer.scroll_to(at(4, 0))
+  expect buffer.screen() == ["four", "five", "six"] and not buffer.is_following()
+  buffer.print("\nseven")
+  expect buffer.screen() == ["five", "six", "seven"]
+  buffer.print("\neight")
+  expect buffer.screen() == ["five", "six", "seven"]
+  buffer.scroll_by(1)
+  expect buffer.screen() == ["six", "seven", "eight"] and buffer.is_following()
+}
+
+test "scrolling to the current line follows the output only at or past its end" {
+  var buffer = buffer_of(six_lines, 10, 3)
+  buffer.scroll_to(at(5, each(3, 9)))
+  expect buffer.is_following()
+  buffer.scroll_to(at(5, 2))
+  expect not buffer.is_following()
+  buffer.scroll_by(1)
+  expect buffer.screen() == ["four", "five", "six"] and buffer.is_following()
+}
+
 test "the mouse finds the nearest position" {
   buffer = buffer_of("top\nab日c\nxy", 3, 3)
   expect buffer.screen() == ["ab", "日>c", "xy"]
@@ -429,8 +464,6 @@ test "a joined emoji is wrapped, selected and overwritten as one character" {
   _ = buffer.overwrite(3, characters("x"))
   expect buffer.last_line() == "ab xc"
 }
-
-const six_lines = "one\ntwo\nthree\nfour\nfive\nsix"
 
 test "clearing removes the rows above the window for good" {
   var buffer = buffer_of(six_lines, 10, 3)

@@ -459,14 +459,14 @@ export fn Buffer.scroll_to(edit self, position: Position) fails Problem {
   claim succeeds == @is_good(position)
   claim succeeds or fails :bad_position
   claim if succeeds and @history.has_line(position.line) { @shows(position) }
-  claim if succeeds and @top_row() < @row_count() - @height { @reading == position }
-  claim if succeeds {
-    @is_following() == (@top_row() == max(@row_count() - @height, 0))
+  claim if succeeds { @is_following() == (position >= @end()) }
+  claim if succeeds and @place_of(position) is some(place) {
+    place.row == 0 or @top_row() == max(@row_count() - @height, 0)
   }
 
-  claim if succeeds and not @is_following() and @place_of(position) is some(place) {
-    place.row == 0
-  }
+  // **Held.** Wherever the window ends up, `reading_stays_in_view` applies to this position until
+  // the next scroll.
+  claim if succeeds and position < @end() { @reading == position }
 
   if not @history.has_reached(position) { fail :bad_position }
   @reading = if @layout.row_of(position) < @last_top_row() { position } else { none }
@@ -558,10 +558,11 @@ spec fn Buffer.shows(self, position: Position) -> Bool {
 }
 
 // **Reading.** Whatever has happened since the user scrolled, what they were reading is on the
-// screen for as long as its line is kept.
+// screen for as long as its line is kept. It's in the top row unless the window is at the bottom.
 pub proof fn reading_stays_in_view(buffer: Buffer) {
   claim if buffer.reading is some(position) and buffer.history.has_line(position.line) {
     buffer.shows(position)
+      and (buffer.place_of(position)?.row == 0 or buffer.shows(buffer.end()))
   }
 }
 

@@ -133,14 +133,14 @@ pub fn Model.top(self) -> Int {
 }
 
 pub fn Model.scroll_to(edit self, position: Position) {
-  @reading = if @row_of(position) >= @bottom() { none } else { position }
+  is_at_end = position.line == @current() and position.column >= cells_in(@lines[@current()])
+  @reading = if is_at_end { none } else { position }
 }
 
 pub fn Model.scroll_by(edit self, count: Int) {
-  rows = @rows()
-  if count != 0 {
-    @scroll_to(rows[(@top() + count).clamp(0, rows.size - 1)].start)
-  }
+  if count == 0 { return }
+  top = max(@top() + count, 0)
+  @reading = if top >= @bottom() { none } else { @rows()[top].start }
 }
 
 // Drops lines for as long as all of their rows are above the window, and counts those rows.

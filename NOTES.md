@@ -15,7 +15,8 @@
    than it must unless I clear it. Each joined code point counts as one cell, for as long as it's kept.
 5. A bookmark stays with its line, and says that it's gone exactly when that line has been dropped.
 6. The rows show all of the text, once and in order, and none is wider than the window.
-7. What I was reading stays on the screen when the window is resized or more output arrives.
+7. What I was reading stays on the screen when the window is resized or more output arrives. So does
+   any position that I scroll to, other than the end, until I scroll again or its line is dropped.
 8. A line holds the characters and styles that were written to it, and ends only when it's told to.
 9. What's highlighted is what's copied, and that's all of what I selected that's still there.
 10. A search finds the query's text and nothing else, and skips a match only if it overlaps a hit.
@@ -27,6 +28,10 @@
 14. Text that was removed can never be shown, copied or found again, whatever is resized or scrolled.
 
 ## Other rules that a user would notice
+- Scrolling to a position follows the output only if that's at or past the end of the current line.
+  Any other is held, even if the window is then at the bottom, or doesn't move. Output may move a held
+  position up the window, but no further than the top row.
+- Scrolling by rows follows the output if it ends at the bottom, even if the window was there already.
 - When the line being read is dropped, the window shows the oldest line, and doesn't follow output.
 - A resize never starts or stops following the output, even if it brings the last row into view.
 - Clearing the scrollback drops each line that's wholly above the window, wherever that's scrolled to,

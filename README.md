@@ -55,6 +55,9 @@ Each name begins with `scrollback_Buffer_`.
 
 - **A position is a line's number and a column of the unwrapped line,** so any that you keep, such as
   your cursor or a search hit, is still right after a resize.
+- **The window either follows the output or holds a position.** It follows after `scroll_to` at or
+  past the end of the current line, or a `scroll_by` that ends at the bottom. Any other scroll holds
+  its position on the screen. Output may move that up the window, but no further than the top row.
 - **A style is 64 bits of your own,** which come back in each cell. Gaps have style 0.
 - **The limits count lines and cells, and not rows,** so narrowing the window drops nothing. Choose
   both to fit in memory, since running out aborts. Ordinary output takes about 17 bytes a cell. The
@@ -176,10 +179,12 @@ These hold for every input, at any size.
   history's start to its end, and a line wraps only where its next character doesn't fit.
 - `position_at` gives the cell under the mouse, or the end of its row if there's none. `place_of`
   gives a position's row and column. Both hold for rows above and below the window too.
-- After you scroll back, the place that you scrolled to stays on the screen through resizes and new
-  output, for as long as its line is kept.
-- A window that follows the output shows the last row. A scroll that ends at the bottom makes it
-  follow, even a scroll to a search hit in the last screenful. Scrolling by 0 rows changes nothing.
+- A window that follows the output shows the last row. Scrolling to a position follows only if that's
+  at or past the end of the current line, and scrolling by rows only if it ends at the bottom.
+  Scrolling by 0 rows changes nothing.
+- After any other scroll, the place that you scrolled to stays on the screen through resizes and new
+  output, until you scroll again or its line is dropped. It's in the top row unless the window is at
+  the bottom, where output may move it up, but no further than the top row.
 
 **Bookmarks and search**
 - A bookmark stays put unless its line is marked again, and is gone exactly when that line is dropped.

@@ -429,11 +429,15 @@ fn Buffer.bookmark_in_row(self, row: Int) -> Int? {
   if @layout.row_of(position) == row { id } else { none }
 }
 
-// Returns whether the window moves down to show new output.
+// Returns whether the window follows the output, and so always shows the last row. If it doesn't,
+// it holds a position on the screen for as long as that line is kept. Output may still move that
+// position up the window, but no further than the top row.
 export fn Buffer.is_following(self) -> Bool { @reading is none }
 
 // Moves the window down, or up if `rows` is negative, as far as the history goes. At the bottom it
-// follows the output, and anywhere else it stays with the text that's at its top.
+// follows the output, even if it was there already. Anywhere else it holds the text that's at its
+// top. If a resize then leaves that lower in the window, output may move it up again, but no
+// further than the top row. Scrolling by 0 rows changes nothing.
 export fn Buffer.scroll_by(edit self, rows: Int) {
   spec bottom = old max(@row_count() - @height, 0)
 
@@ -453,8 +457,10 @@ export fn Buffer.scroll_by(edit self, rows: Int) {
   @reading = if target < @last_top_row() { @layout.start(target) } else { none }
 }
 
-// Moves the window so that `position` is in its top row, or as near as the history allows. If
-// that's the bottom, as it is for the buffer's end, the window follows the output.
+// Moves the window so that `position` is in its top row, or as near as the history allows. The
+// window follows the output only if that's at or past the end of the current line. Any other
+// position is held, even if the window is then at the bottom, or doesn't move. Output may move it
+// up the window, but no further than the top row.
 export fn Buffer.scroll_to(edit self, position: Position) fails Problem {
   claim succeeds == @is_good(position)
   claim succeeds or fails :bad_position
@@ -469,7 +475,7 @@ export fn Buffer.scroll_to(edit self, position: Position) fails Problem {
   claim if succeeds and position < @end() { @reading == position }
 
   if not @history.has_reached(position) { fail :bad_position }
-  @reading = if @layout.row_of(position) < @last_top_row() { position } else { none }
+  @reading = if position < @end() { position } else { none }
 }
 
 // Returns the position that's nearest to a place, such as the mouse's. The place may be outside the
@@ -561,8 +567,7 @@ spec fn Buffer.shows(self, position: Position) -> Bool {
 // screen for as long as its line is kept. It's in the top row unless the window is at the bottom.
 pub proof fn reading_stays_in_view(buffer: Buffer) {
   claim if buffer.reading is some(position) and buffer.history.has_line(position.line) {
-    buffer.shows(position)
-      and (buffer.place_of(position)?.row == 0 or buffer.shows(buffer.end()))
+    buffer.shows(position) and (buffer.place_of(position)?.row == 0 or buffer.shows(buffer.end()))
   }
 }
 

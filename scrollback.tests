@@ -204,6 +204,15 @@ test "each row says which of its cells are selected" {
   expect buffer.highlights().all(row => row.is_empty()) and buffer.selected_text() == ""
 }
 
+test "a row shows whether its line feed would be copied" {
+  var buffer = buffer_of("rm x\n$", 10, 3)
+  buffer.select(at(0, 0), at(0, 4))
+  without_line_feed = "{try buffer.visible_row(0)}"
+  buffer.select(at(0, 0), at(1, 0))
+  expect buffer.selected_text() == "rm x\n"
+  expect "{try buffer.visible_row(0)}" != without_line_feed
+}
+
 test "the highlight is the copied text, in a window of a real size" {
   text = "0123456789 日本語 ".repeat(45)
   var buffer = buffer_of("{text}\nnext", each(80, 133, 300), 24)

@@ -40,6 +40,9 @@ pub data Row {
   // The cells from `selected_from` up to `selected_to` are selected. The two are equal if none are.
   selected_from: Int,
   selected_to: Int,
+  // Whether this is its line's last row, and the copy has that line's line feed. That can be so
+  // with no cell selected. Draw it, since pasting a line feed can run a command.
+  is_ending_selected: Bool,
   // The id of the bookmark that's in this row.
   bookmark: Int?,
 }
@@ -384,6 +387,12 @@ export fn Buffer.visible_row(self, index: Int) -> Row? {
       }
   }
 
+  // It's on just the line endings that are copied too, each in the row where its line ends.
+  claim if result is some(row) {
+    ending = Position { ..row.start, column: @history.cells(row.start.line).size }
+    row.is_ending_selected == (row.holds(ending) and covers(@selection(), ending))
+  }
+
   // **Bookmarks.** A row has a bookmark exactly when one is at a position in it.
   claim if result is some(row) {
     every id: Int {
@@ -399,7 +408,8 @@ export fn Buffer.visible_row(self, index: Int) -> Row? {
   cells = @layout.cells(@history, row)
   (selected_from, selected_to) = @selection()?.cells_in_row(start, cells.size) else (0, 0)
   bookmark = @bookmark_in_row(row)
-  Row { start, cells, wraps: @layout.wraps(row), selected_from, selected_to, bookmark }
+  wraps = @layout.wraps(row)
+  Row { start, cells, wraps, selected_from, selected_to, is_ending_selected: false, bookmark }
 }
 
 // **Rows.** Each row starts where the one above it stopped, so no text is missed or shown twice. A
@@ -633,6 +643,17 @@ export fn Buffer.selected_text(self) -> Text {
   claim is_plain(result)
 
   text_of(@history, @selection() else return "")
+}
+
+// **No hidden line feed.** If all of the selection is on the screen, its copy has a line feed
+// exactly when a row shows one.
+pub proof fn copied_line_feeds_are_shown(buffer: Buffer) {
+  claim if buffer.selection() is some(span)
+      and buffer.shows(span.start)
+      and buffer.shows(span.end) {
+    (buffer.selected_text().bytes.count_of('\n') == 0)
+      == every index in 0..buffer.height { buffer.visible_row(index)?.is_ending_selected != true }
+  }
 }
 
 // Bookmarks a column of the current line, and returns the bookmark's id. Ids count up from 0. A

@@ -204,13 +204,33 @@ test "each row says which of its cells are selected" {
   expect buffer.highlights().all(row => row.is_empty()) and buffer.selected_text() == ""
 }
 
+fn Buffer.selected_endings(self) -> List<Bool> {
+  var rows = List<Bool>()
+  while @visible_row(rows.size) is some(row) { rows.push(row.is_ending_selected) }
+  rows
+}
+
 test "a row shows whether its line feed would be copied" {
   var buffer = buffer_of("rm x\n$", 10, 3)
   buffer.select(at(0, 0), at(0, 4))
-  without_line_feed = "{try buffer.visible_row(0)}"
+  expect buffer.selected_endings() == [false, false]
   buffer.select(at(0, 0), at(1, 0))
-  expect buffer.selected_text() == "rm x\n"
-  expect "{try buffer.visible_row(0)}" != without_line_feed
+  expect buffer.selected_endings() == [true, false] and buffer.selected_text() == "rm x\n"
+  buffer.select(at(0, 4), at(1, 0))
+  expect buffer.selected_endings() == [true, false] and buffer.selected_text() == "\n"
+  expect buffer.highlights() == ["", ""]
+}
+
+test "a selected ending is on its line's last row, even if that's full or empty" {
+  var buffer = buffer_of("abcdefghijkl\n\n$", 10, 5)
+  buffer.select(at(0, 0), at(2, 1))
+  expect buffer.selected_endings() == [false, true, true, false]
+  buffer.resize(12, 5)
+  expect buffer.selected_endings() == [true, true, false]
+  buffer.print("\nx")
+  expect buffer.selected_endings() == [true, true, false, false]
+  buffer.clear_selection()
+  expect buffer.selected_endings() == [false, false, false, false]
 }
 
 test "the highlight is the copied text, in a window of a real size" {

@@ -18,7 +18,8 @@
 7. What I was reading stays on the screen when the window is resized or more output arrives. So does
    any position that I scroll to, other than the end, until I scroll again or its line is dropped.
 8. A line holds the characters and styles that were written to it, and ends only when it's told to.
-9. What's highlighted is what's copied, and that's all of what I selected that's still there.
+9. The rows show as selected just what's copied from them, line feeds included, and that's all of
+   what I selected that's still there.
 10. A search finds the query's text and nothing else, and skips a match only if it overlaps a hit.
 11. A character's code points stay together: no wrap, resize, selection, search hit or overwrite
     parts them, or moves one to another character.

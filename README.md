@@ -58,6 +58,8 @@ Each name begins with `scrollback_Buffer_`.
 - **The window either follows the output or holds a position.** It follows after `scroll_to` at or
   past the end of the current line, or a `scroll_by` that ends at the bottom. Any other scroll holds
   its position on the screen. Output may move that up the window, but no further than the top row.
+- **Draw a selected line feed,** since pasting one can run a command. It has no cell, so a line's last
+  row says `is_ending_selected` when the copy has its line feed, even if the line is empty.
 - **A style is 64 bits of your own,** which come back in each cell. Gaps have style 0.
 - **The limits count lines and cells, and not rows,** so narrowing the window drops nothing. Choose
   both to fit in memory, since running out aborts. Ordinary output takes about 17 bytes a cell. The
@@ -171,7 +173,9 @@ These hold for every input, at any size.
   feed for each line that ends in it. It has no other line break of any kind that Unicode knows, and
   no other control code but tab. Invisible characters that aren't control codes, such as U+202E, are
   copied as they were written.
-- A row's highlight is on just the cells that are copied.
+- A row's highlight is on just the cells that are copied. Its ending is selected exactly when it's its
+  line's last row, and the copy has that line's line feed. So if all of the selection is on the screen,
+  it copies a line feed only if a row shows one.
 
 **Rows**
 - No row, selection, highlight, search hit or overwrite leaves half of a wide character.

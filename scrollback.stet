@@ -406,10 +406,12 @@ export fn Buffer.visible_row(self, index: Int) -> Row? {
   row = top + index
   start = @layout.start(row)
   cells = @layout.cells(@history, row)
-  (selected_from, selected_to) = @selection()?.cells_in_row(start, cells.size) else (0, 0)
-  bookmark = @bookmark_in_row(row)
   wraps = @layout.wraps(row)
-  Row { start, cells, wraps, selected_from, selected_to, is_ending_selected: false, bookmark }
+  selection = @selection()
+  (selected_from, selected_to) = selection?.cells_in_row(start, cells.size) else (0, 0)
+  is_ending_selected = not wraps and selection is some(span) and span.has_ending_of(start.line)
+  bookmark = @bookmark_in_row(row)
+  Row { start, cells, wraps, selected_from, selected_to, is_ending_selected, bookmark }
 }
 
 // **Rows.** Each row starts where the one above it stopped, so no text is missed or shown twice. A
@@ -647,12 +649,20 @@ export fn Buffer.selected_text(self) -> Text {
 
 // **No hidden line feed.** If all of the selection is on the screen, its copy has a line feed
 // exactly when a row shows one.
-pub proof fn copied_line_feeds_are_shown(buffer: Buffer) {
-  claim if buffer.selection() is some(span)
-      and buffer.shows(span.start)
-      and buffer.shows(span.end) {
-    (buffer.selected_text().bytes.count_of('\n') == 0)
-      == every index in 0..buffer.height { buffer.visible_row(index)?.is_ending_selected != true }
+pub proof fn copied_line_feeds_are_shown(buffer: Buffer, span: Span) {
+  require buffer.selection() == span and buffer.shows(span.start) and buffer.shows(span.end)
+  claim (buffer.selected_text().bytes.count_of('\n') == 0)
+    == every index in 0..buffer.height { buffer.visible_row(index)?.is_ending_selected != true }
+
+  if span.start.line < span.end.line {
+    // The first line's ending is between the selection's two ends, so it's on the screen too.
+    ending = Position { ..span.start, column: buffer.history.cells(span.start.line).size }
+    layouts.rows_are_in_order(buffer.layout)
+    prove buffer.shows(ending)
+    prove buffer.place_of(ending) is some(place)
+      and buffer.visible_row(place.row)?.is_ending_selected == true
+  } else {
+    prove every index in 0..buffer.height { buffer.visible_row(index)?.is_ending_selected != true }
   }
 }
 

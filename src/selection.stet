@@ -194,6 +194,9 @@ spec fn is_added(text: Str, before: Str, codes: [Char]) -> Bool {
     and break_count(text) == break_count(before)
 }
 
+// Returns whether the span's text has the line feed that ends `line`.
+pub fn Span.has_ending_of(self, line: Int) -> Bool { @start.line <= line < @end.line }
+
 // Returns which of a row's cells are in the span, as the first and the one after the last.
 pub fn Span.cells_in_row(self, row_start: Position, row_size: Size) -> (Int, Int) {
   proved require row_start.column >= 0

@@ -127,10 +127,7 @@ fn compare_marks(row: Row, number: Int, model: Model, selected: [Piece]) {
     expect (row.selected_from <= index < row.selected_to) == is_selected
   }
 
-  expect row.is_ending_selected == pieces.any(piece => {
-    piece.codes == ['\n'] and model.row_of(piece.start) == number
-  })
-
+  expect row.is_ending_selected == (not row.wraps and pieces.any(piece => piece.codes == ['\n']))
   expect row.bookmark == model.bookmarks.find_where(mark => {
     mark.line == row.start.line and model.row_of(mark) == number
   })

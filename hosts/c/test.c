@@ -101,7 +101,8 @@ static void test_selecting(void) {
   CHECK_OK(scrollback_Buffer_resize(&buffer, 3, 9));
   CHECK(copies(&buffer, "é日😀\nxy"));
   scrollback_Row top = scrollback_Buffer_visible_row(&buffer, 0).value;
-  CHECK(top.selected_from == 1 && top.selected_to == 2 && top.wraps);
+  CHECK(top.selected_from == 1 && top.selected_to == 2 && top.wraps && !top.is_ending_selected);
+  CHECK(shows(&buffer, 2, U"😀>") && scrollback_Buffer_visible_row(&buffer, 2).value.is_ending_selected);
 
   scrollback_Buffer_clear_selection(&buffer);
   CHECK(copies(&buffer, "") && !scrollback_Buffer_selection(&buffer).is_some);

@@ -88,7 +88,8 @@ static void print_utf8(uint32_t code) {
   while (extra--) putchar(0x80 | (code >> 6 * extra & 0x3f));
 }
 
-// A * marks a prompt's row, and a \ a row that wraps. Colors and the selection need a real terminal.
+// A * marks a prompt's row, a \ a row that wraps, and a ↵ a line feed that's selected. That goes in the
+// margin, since the row may be full. Colors and selected cells need a real terminal.
 static void draw(const Terminal *terminal, const char *title) {
   bool has_color = isatty(STDOUT_FILENO);
   printf("\n%s\n", title);
@@ -108,7 +109,8 @@ static void draw(const Terminal *terminal, const char *title) {
       for (size_t i = 0; i < joined.size; i++) print_utf8(joined.data[i]);
       if (has_color) printf("\033[0m");
     }
-    printf("%*s%c\n", terminal->width - (int)row.cells.size, "", row.wraps ? '\\' : '|');
+    const char *edge = row.wraps ? "\\" : row.is_ending_selected ? "|↵" : "|";
+    printf("%*s%s\n", terminal->width - (int)row.cells.size, "", edge);
   }
 
   scrollback_Text text = scrollback_Buffer_selected_text(&terminal->buffer);
@@ -199,6 +201,10 @@ int main(void) {
   find(&terminal, "hunter2");
   draw(&terminal, "After clearing, and searching again:");
   report(&terminal, "top", kept);
+
+  int64_t line = scrollback_Buffer_bookmark(&terminal.buffer, kept).at.line;
+  scrollback_Buffer_select(&terminal.buffer, &(scrollback_Position){line, 2}, &(scrollback_Position){line + 1, 0});
+  draw(&terminal, "After dragging from a command to the start of the next line:");
   scrollback_drop_Buffer(&terminal.buffer);
   return 0;
 }

@@ -50,3 +50,12 @@ After clearing, and searching again:
 * |$                             |
 The selection copies "".
 The top prompt is in line 15.
+
+After dragging from a command to the start of the next line:
+* |$ seq 3                       |↵
+  |1                             |
+  |2                             |
+  |3                             |
+* |$                             |
+The selection copies "seq 3
+".

@@ -4,9 +4,11 @@
 #undef main
 #include "check.h"
 
-static Terminal new_terminal(int width) {
-  return (Terminal){.buffer = new_buffer(10, 1000, width, 5), .width = width, .height = 5};
+static Terminal terminal_of(int64_t max_cells, int width, int height) {
+  return (Terminal){.buffer = new_buffer(100, max_cells, width, height), .width = width, .height = height};
 }
+
+static Terminal new_terminal(int width) { return terminal_of(1000, width, 5); }
 
 // Returns all of the terminal's text, and frees its buffer.
 static scrollback_Text finish(Terminal *terminal) {
@@ -57,6 +59,36 @@ static void test_joined(void) {
 
   // A joined emoji is one wide character.
   check_text(4, U"\U0001f469\u200d\U0001f4bbc\rx", "x c");
+}
+
+typedef struct {
+  int64_t removed;
+  char message[200];
+} Clearing;
+
+// Runs the command that clears the scrollback, and catches what it tells its user.
+static Clearing run_clearing(Terminal *terminal) {
+  FILE *caught = tmpfile();
+  int screen = dup(STDOUT_FILENO);
+  CHECK(caught && screen >= 0 && fflush(stdout) == 0 && dup2(fileno(caught), STDOUT_FILENO) >= 0);
+  Clearing clearing = {.removed = clear_scrollback(terminal)};
+  CHECK(fflush(stdout) == 0 && dup2(screen, STDOUT_FILENO) >= 0 && close(screen) == 0);
+  CHECK(pread(fileno(caught), clearing.message, sizeof clearing.message - 1, 0) >= 0 && fclose(caught) == 0);
+  return clearing;
+}
+
+static void test_clearing_warns(void) {
+  Terminal terminal = terminal_of(1000, 10, 3);
+  feed(&terminal, U"pw=hunter2 and more\nok\n$");
+  Clearing clearing = run_clearing(&terminal);
+  CHECK(clearing.removed == 0 && strstr(clearing.message, " 1 row stayed above the window"));
+  scrollback_drop_Buffer(&terminal.buffer);
+
+  terminal = terminal_of(1000, 10, 3);
+  feed(&terminal, U"one\ntwo\nthree\nfour\nfive\nsix");
+  clearing = run_clearing(&terminal);
+  CHECK(clearing.removed == 3 && clearing.message[0] == 0);
+  scrollback_drop_Buffer(&terminal.buffer);
 }
 
 // The command keeps the last screenful even if the user had scrolled back, and output goes on from
@@ -113,4 +145,5 @@ int main(void) {
   test_carriage_return();
   test_joined();
   test_clearing();
+  test_clearing_warns();
 }

@@ -112,6 +112,27 @@ static void feed_word(Terminal *terminal, unsigned bits, char32_t narrow, char32
 
 static int word_width(unsigned bits) { return bits > 1 ? 1 + (bits & 1) + word_width(bits >> 1) : 0; }
 
+// Whatever was printed, and wherever the user had scrolled to, the command counts each row that's left
+// above the window, and is silent only if there are none.
+static void test_nothing_stays_unannounced(int width, int height) {
+  for (unsigned text = 1; text < 1u << 7; text++) {
+    for (int lines_after = 0; lines_after <= height; lines_after++) {
+      Terminal terminal = terminal_of(1000, width, height);
+      feed(&terminal, U"old\n");
+      feed_word(&terminal, text, 'a', U'日');
+      for (int i = 0; i < lines_after; i++) feed(&terminal, U"\n$");
+      scrollback_Buffer_scroll_by(&terminal.buffer, -(int)(text % 3));
+
+      Clearing clearing = run_clearing(&terminal);
+      int hidden = (int)scrollback_Buffer_row_count(&terminal.buffer) - height;
+      char warning[60];
+      snprintf(warning, sizeof warning, " %d %s stayed above the window", hidden, hidden == 1 ? "row" : "rows");
+      CHECK(hidden > 0 ? strstr(clearing.message, warning) != NULL : clearing.message[0] == 0);
+      scrollback_drop_Buffer(&terminal.buffer);
+    }
+  }
+}
+
 // Plays some text, a resize, and then a status message that's replaced by a last one.
 static scrollback_Text redrawn(int old_width, unsigned text, int width, unsigned message) {
   Terminal terminal = new_terminal(old_width);
@@ -141,6 +162,9 @@ static void test_replaced_messages(int old_width, int width) {
 int main(void) {
   for (int old_width = 2; old_width <= 6; old_width++) {
     for (int width = 2; width <= 6; width++) test_replaced_messages(old_width, width);
+  }
+  for (int width = 2; width <= 5; width++) {
+    for (int height = 1; height <= 3; height++) test_nothing_stays_unannounced(width, height);
   }
   test_carriage_return();
   test_joined();

@@ -1,11 +1,7 @@
 # Notes
 
 ## Open questions about the spec
-- **May clearing the scrollback cut a wrapped line?** The ticket asks it to remove every row above the
-  window, but SPEC.md drops history only in whole lines (rule 4). They clash when the window's top row
-  is partway through a line. For now that line is kept whole, so its rows above the window can still
-  be shown, copied and found, **even if they're private.** To remove them, rules 4, 5 and 8 would
-  have to allow a line that has lost its start.
+None.
 
 ## Rules that must always hold
 1. Resizing never changes the text that my selection copies.
@@ -27,6 +23,7 @@
     those writes is refused.
 13. Clearing the scrollback never changes what the window shows.
 14. Text that was removed can never be shown, copied or found again, whatever is resized or scrolled.
+15. Clearing never cuts a line. One that wraps into the window stays whole, even if it's private.
 
 ## Other rules that a user would notice
 - Scrolling to a position follows the output only if that's at or past the end of the current line.
@@ -37,6 +34,7 @@
 - A resize never starts or stops following the output, even if it brings the last row into view.
 - Clearing the scrollback drops each line that's wholly above the window, wherever that's scrolled to,
   and returns how many rows they took. It never starts or stops following the output.
+- The demo's command for clearing says how many rows stayed above the window, whenever any did.
 - Cleared lines are like any that were dropped. Line numbers, bookmark ids and the limits carry on.
 - A selection stays on its cells. If they're overwritten, or erased and written again, it copies the
   new text. If some of its lines are dropped, it copies the rest.

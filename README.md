@@ -97,8 +97,9 @@ cells took about 30 ms.
 
 - **A line is never cut.** If the window's top row is partway through a wrapped line, all of that line
   stays, and its rows above the window can still be scrolled to, copied and found. They aren't in the
-  count, and `top_row` then says how many there are. It's 0 otherwise. To remove such a line, clear
-  again once all of it is above the window.
+  count, and `top_row` then says how many there are. It's 0 otherwise. **Tell your user if it isn't,**
+  as the demo does, since they may be private. To remove such a line, clear again once all of it is
+  above the window.
 - **Memory is freed, and not wiped,** so removed text may still be in a core dump.
 
 ## Combining marks and joined emoji

@@ -149,7 +149,15 @@ static void find(Terminal *terminal, const char *query) {
 // returns how many rows it removed. The cursor's line is never removed, so the cursor is still right.
 static int64_t clear_scrollback(Terminal *terminal) {
   scrollback_Buffer_scroll_by(&terminal->buffer, INT64_MAX);
-  return scrollback_Buffer_clear_scrollback(&terminal->buffer);
+  int64_t removed = scrollback_Buffer_clear_scrollback(&terminal->buffer);
+
+  // A line that wraps into the window stays whole, and the user can't see that its start is still there.
+  int64_t stayed = scrollback_Buffer_top_row(&terminal->buffer);
+  if (stayed > 0) {
+    printf("Warning: %lld %s stayed above the window, since clearing never cuts a line.\n", (long long)stayed,
+           stayed == 1 ? "row" : "rows");
+  }
+  return removed;
 }
 
 static void report(const Terminal *terminal, const char *name, int64_t id) {

@@ -20,12 +20,15 @@ static scrollback_Text finish(Terminal *terminal) {
   return text;
 }
 
-static void check_text(int width, const char32_t *output, const char *expected) {
-  Terminal terminal = new_terminal(width);
+static void check_output(Terminal terminal, const char32_t *output, const char *expected) {
   feed(&terminal, output);
   scrollback_Text text = finish(&terminal);
   CHECK(text.size == strlen(expected) && memcmp(text.data, expected, text.size) == 0);
   scrollback_drop_Text(&text);
+}
+
+static void check_text(int width, const char32_t *output, const char *expected) {
+  check_output(new_terminal(width), output, expected);
 }
 
 static void test_carriage_return(void) {
@@ -59,6 +62,13 @@ static void test_joined(void) {
 
   // A joined emoji is one wide character.
   check_text(4, U"\U0001f469\u200d\U0001f4bbc\rx", "x c");
+}
+
+static void test_too_long(void) {
+  check_output(terminal_of(4, 10, 3), U"abc\U0001f44d\U0001f3fd", "abc");
+  check_output(terminal_of(4, 10, 3), U"abc\U0001f469\u200d\U0001f4bb", "abc");
+  check_output(terminal_of(4, 10, 3), U"abc\U0001f44d\U0001f3fdd", "abcd");
+  check_output(terminal_of(4, 10, 3), U"abc\U0001f44d\rx\u0301", "x\u0301bc");
 }
 
 typedef struct {
@@ -168,6 +178,7 @@ int main(void) {
   }
   test_carriage_return();
   test_joined();
+  test_too_long();
   test_clearing();
   test_clearing_warns();
 }

@@ -71,6 +71,57 @@ static void test_too_long(void) {
   check_output(terminal_of(4, 10, 3), U"abc\U0001f44d\rx\u0301", "x\u0301bc");
 }
 
+static void check_same_text(Terminal *terminal, Terminal *model) {
+  scrollback_Text found = finish(terminal), expected = finish(model);
+  CHECK(found.size == expected.size && (found.size == 0 || memcmp(found.data, expected.data, found.size) == 0));
+  scrollback_drop_Text(&found);
+  scrollback_drop_Text(&expected);
+}
+
+// Whole characters, and the two ways to move the cursor.
+static const struct {
+  const char32_t *codes;
+  uint8_t width;
+} wholes[] = {
+    {U"a", 1}, {U"e\u0301\u0302", 1}, {U"\u26f9\u200d\u2640", 1},
+    {U"日", 2}, {U"\U0001f44d\U0001f3fd", 2}, {U"\U0001f469\u200d\U0001f4bb\ufe0f", 2},
+    {U"\r", 0}, {U"\n", 0},
+};
+enum { WHOLES = sizeof wholes / sizeof *wholes };
+
+// Unlike the demo, this sees all of a character at once. It writes it up to the first refusal.
+static void write_whole(Terminal *model, int whole) {
+  const char32_t *codes = wholes[whole].codes;
+  if (wholes[whole].width == 0) {
+    feed(model, codes);
+    return;
+  }
+
+  for (int i = 0; codes[i]; i++) {
+    scrollback_Character character = {.code = codes[i], .width = i == 0 ? wholes[whole].width : 0};
+    scrollback_IntOrProblem written =
+        scrollback_Buffer_overwrite(&model->buffer, model->cursor, (scrollback_CharacterSlice){&character, 1});
+    if (written.kind != scrollback_IntOrProblem_ok) return;
+    model->cursor = written.ok;
+  }
+}
+
+// Plays every five of those, a code point at a time, with `noise` after each. No code point ends up
+// without its own character, and none is lost that had its character and room.
+static void test_code_points_stay_with_their_character(int64_t max_cells, const char32_t *noise) {
+  for (int choices = 0; choices < WHOLES * WHOLES * WHOLES * WHOLES * WHOLES; choices++) {
+    Terminal terminal = terminal_of(max_cells, 20, 3), model = terminal_of(max_cells, 20, 3);
+    for (int i = 0, rest = choices; i < 5; i++, rest /= WHOLES) {
+      write_whole(&model, rest % WHOLES);
+      for (const char32_t *code = wholes[rest % WHOLES].codes; *code; code++) {
+        feed(&terminal, (char32_t[]){*code, 0});
+        feed(&terminal, noise);
+      }
+    }
+    check_same_text(&terminal, &model);
+  }
+}
+
 typedef struct {
   int64_t removed;
   char message[200];
@@ -175,6 +226,10 @@ int main(void) {
   }
   for (int width = 2; width <= 5; width++) {
     for (int height = 1; height <= 3; height++) test_nothing_stays_unannounced(width, height);
+  }
+  for (int max_cells = 1; max_cells <= 8; max_cells++) {
+    test_code_points_stay_with_their_character(max_cells, U"");
+    test_code_points_stay_with_their_character(max_cells, U"\a\033[31m");
   }
   test_carriage_return();
   test_joined();

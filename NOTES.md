@@ -1,7 +1,9 @@
 # Notes
 
 ## Open questions about the spec
-None.
+- **Should the demo take back a character whose joined code point is too long?** The ticket only has
+  cases where the first code point is. With a limit of 4 cells, `abcd` and U+0301 leave `abcd`. For
+  now what was written stays, and only the rest of that character is discarded.
 
 ## Rules that must always hold
 1. Resizing never changes the text that my selection copies.
@@ -24,6 +26,7 @@ None.
 13. Clearing the scrollback never changes what the window shows.
 14. Text that was removed can never be shown, copied or found again, whatever is resized or scrolled.
 15. Clearing never cuts a line. One that wraps into the window stays whole, even if it's private.
+16. A character that the demo discards as too long leaves none of its code points behind.
 
 ## Other rules that a user would notice
 - Scrolling to a position follows the output only if that's at or past the end of the current line.
@@ -58,7 +61,8 @@ None.
 - A character that's overwritten or erased loses its joined code points. The space that's left from
   half of a wide character has none.
 - A write is refused as too long if the line that the whole of it would leave is over the limit on
-  cells. The terminal chooses whether to end the line or discard the output.
+  cells. The terminal chooses whether to end the line or discard the output. If it discards a
+  character, it should discard all that would have joined it.
 - A window of one column is refused. The terminal should ask for two, and clip.
 - In a huge line of wide characters, one overwrite can cost as much as rewrapping that line. That's
   a documented limit, and README.md gives the way round.

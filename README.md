@@ -110,6 +110,9 @@ and it's wrapped, copied, found and overwritten with its character. The write is
 `bad_character` if it's a tab, if no character ends where it's written, or if it would be the 31st to
 join one character.
 
+**If you discard a character as too long, discard all that would have joined it,** as the demo does.
+The library can't tell whose they are, so it would join them to the character before.
+
 **To draw a character,** shape its cell's `code` followed by what `joined_at` returns. That's borrowed,
 as a row's cells are. It works for any line that's kept, and a terminal that never writes width 0
 needn't call it.

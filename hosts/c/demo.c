@@ -14,7 +14,9 @@ typedef struct {
   // when narrow and wide characters replace each other, and a redraw has to start where the last did.
   int64_t row_start;
   uint64_t style;  // Here that's just an ANSI color's number.
-  char32_t previous;  // The code point that was just written, or 0 if the cursor has moved since.
+  // The code point that was just written or was too long, or 0 if the cursor has moved since.
+  char32_t previous;
+  bool is_discarding;  // Whether code points of width 0 have lost the character that they belong to.
 } Terminal;
 
 static void require(bool is_ok, const char *what) {
@@ -23,10 +25,16 @@ static void require(bool is_ok, const char *what) {
   exit(1);
 }
 
+static void carriage_return(Terminal *terminal) {
+  terminal->cursor = terminal->row_start;
+  terminal->previous = 0;
+  terminal->is_discarding = false;
+}
+
 static void new_line(Terminal *terminal) {
   scrollback_Buffer_end_line(&terminal->buffer);
-  terminal->cursor = terminal->row_start = 0;
-  terminal->previous = 0;
+  terminal->row_start = 0;
+  carriage_return(terminal);
 }
 
 // A real terminal would ask wcwidth, and follow Unicode's rules for graphemes. This one knows accents,
@@ -45,15 +53,24 @@ static uint8_t width_of(char32_t code, char32_t previous) {
 static void put(Terminal *terminal, char32_t code) {
   // A real terminal would pass a whole run of characters at once.
   scrollback_Character character = {.style = terminal->style, .code = code, .width = width_of(code, terminal->previous)};
+  if (character.width == 0 && terminal->is_discarding) {
+    terminal->previous = code;
+    return;
+  }
+
   scrollback_IntOrProblem written =
       scrollback_Buffer_overwrite(&terminal->buffer, terminal->cursor, (scrollback_CharacterSlice){&character, 1});
 
-  // Output is untrusted, so a refusal mustn't end the terminal. This one discards the character.
-  if (written.kind != scrollback_IntOrProblem_ok) return;
+  // Output is untrusted, so a refusal mustn't end the terminal. This one ignores a bad code point.
+  // If one is too long, it also discards all that would have joined it, which would join another.
+  bool is_written = written.kind == scrollback_IntOrProblem_ok;
+  if (!is_written && written.failed != scrollback_Problem_line_too_long) return;
+  terminal->previous = code;
+  terminal->is_discarding = !is_written;
+  if (!is_written) return;
 
   if (written.ok - terminal->row_start > terminal->width) terminal->row_start = terminal->cursor;
   terminal->cursor = written.ok;
-  terminal->previous = code;
 }
 
 // Understands line endings, carriage returns, ESC [ n m (color) and ESC [ K (erase).
@@ -62,8 +79,7 @@ static void feed(Terminal *terminal, const char32_t *text) {
     if (*text == '\n') {
       new_line(terminal);
     } else if (*text == '\r') {
-      terminal->cursor = terminal->row_start;
-      terminal->previous = 0;
+      carriage_return(terminal);
     } else if (text[0] == '\033' && text[1] == '[') {
       uint64_t number = 0;
       for (text += 2; *text >= '0' && *text <= '9'; text++) number = number * 10 + (*text - '0');

@@ -194,6 +194,33 @@ static void test_nothing_stays_unannounced(int width, int height) {
   }
 }
 
+static void check_color(const char32_t *output, uint64_t expected) {
+  Terminal terminal = new_terminal(20);
+  feed(&terminal, output);
+  scrollback_CellSlice cells = scrollback_Buffer_line_cells(&terminal.buffer, 0).value;
+  CHECK(cells.size > 0);
+  for (size_t i = 0; i < cells.size; i++) CHECK(cells.data[i].style == expected);
+  scrollback_drop_Buffer(&terminal.buffer);
+}
+
+static void test_sequences(void) {
+  check_text(20, U"\033[01;34msrc", "src");
+  check_text(20, U"\033[?25lok\033[?25h", "ok");
+
+  check_color(U"\033[01;34msrc", 34);
+  check_color(U"\033[34;1msrc", 34);
+  check_color(U"\033[0;94msrc", 94);
+  check_color(U"\033[34;0msrc", 0);
+  check_color(U"\033[34m\033[msrc", 0);
+  check_color(U"\033[41msrc", 41);
+  check_color(U"\033[34m\033[1;4msrc", 34);
+
+  // These numbers aren't red, a reset or a red that has overflowed.
+  check_color(U"\033[34m\033[38;5;31msrc", 34);
+  check_color(U"\033[34m\033[48;2;0;0;0msrc", 34);
+  check_color(U"\033[34m\033[18446744073709551647msrc", 34);
+}
+
 // Plays some text, a resize, and then a status message that's replaced by a last one.
 static scrollback_Text redrawn(int old_width, unsigned text, int width, unsigned message) {
   Terminal terminal = new_terminal(old_width);
@@ -234,6 +261,7 @@ int main(void) {
   test_carriage_return();
   test_joined();
   test_too_long();
+  test_sequences();
   test_clearing();
   test_clearing_warns();
 }

@@ -221,6 +221,46 @@ static void test_sequences(void) {
   check_color(U"\033[34m\033[18446744073709551647msrc", 34);
 }
 
+// Plays a sequence into the middle of a blue line, in two pieces, and then an X.
+static void check_sequence(const char32_t *sequence, int cut, bool may_be_color) {
+  Terminal terminal = new_terminal(20);
+  feed(&terminal, U"\033[34mabcd\rab");
+  char32_t first[8] = {0};
+  memcpy(first, sequence, cut * sizeof *first);
+  feed(&terminal, first);
+  feed(&terminal, sequence + cut);
+  CHECK(may_be_color || terminal.style == 34);
+  check_output(terminal, U"X", "abXd");
+}
+
+// Tries every sequence with `count` of these inside it, and every last character, cut anywhere. None
+// becomes text, and one that isn't a color or an erase does nothing.
+static void test_no_sequence_becomes_text(int count) {
+  static const char32_t inside[] = U"0123;:? \n\033\177日";
+  enum { KINDS = sizeof inside / sizeof *inside - 1 };
+  int total = 1;
+  for (int i = 0; i < count; i++) total *= KINDS;
+
+  for (int choices = 0; choices < total; choices++) {
+    char32_t sequence[8] = U"\033[";
+    bool is_number = true, is_list = true;
+    int number = 0;
+    for (int i = 0, rest = choices; i < count; i++, rest /= KINDS) {
+      char32_t code = sequence[2 + i] = inside[rest % KINDS];
+      bool is_digit = '0' <= code && code <= '9';
+      if (is_digit) number = number * 10 + (code - '0');
+      is_number &= is_digit;
+      is_list &= is_digit || code == ';';
+    }
+
+    for (char32_t last = '@'; last <= '~'; last++) {
+      if (last == 'K' && is_number && number <= 2) continue;
+      sequence[2 + count] = last;
+      for (int cut = 0; cut < 3 + count; cut++) check_sequence(sequence, cut, last == 'm' && is_list);
+    }
+  }
+}
+
 // Plays some text, a resize, and then a status message that's replaced by a last one.
 static scrollback_Text redrawn(int old_width, unsigned text, int width, unsigned message) {
   Terminal terminal = new_terminal(old_width);
@@ -258,6 +298,7 @@ int main(void) {
     test_code_points_stay_with_their_character(max_cells, U"");
     test_code_points_stay_with_their_character(max_cells, U"\a\033[31m");
   }
+  for (int count = 0; count <= 3; count++) test_no_sequence_becomes_text(count);
   test_carriage_return();
   test_joined();
   test_too_long();

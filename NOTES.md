@@ -66,3 +66,7 @@
 - A window of one column is refused. The terminal should ask for two, and clip.
 - In a huge line of wide characters, one overwrite can cost as much as rewrapping that line. That's
   a documented limit, and README.md gives the way round.
+- In the demo, a sequence that begins `ESC[` runs to its first character from `@` to `~`, even if it
+  arrives in pieces. None of it becomes text, and one that the demo doesn't know does nothing.
+- The demo's style is one number, which `ESC[nm` sets. In a list such as `01;34`, the last text color
+  or reset counts. It doesn't know a list with a color from a larger palette, such as `38;5;31`.

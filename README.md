@@ -10,8 +10,11 @@ visible rows, search hits and copied text.
     stet release scrollback.stet --lib c -o dist/c
     cc -O2 -iquote dist/c hosts/c/demo.c dist/c/libscrollback.a -o dist/demo && dist/demo
 
-[hosts/c/demo.c](hosts/c/demo.c) is a toy terminal to start from, and dist/c/scrollback.h documents
-each function. This smaller program builds the same way:
+[hosts/c/demo.c](hosts/c/demo.c) is a toy terminal to start from. Of the sequences that begin `ESC[`,
+it knows simple colors and erasing in a row, and skips the rest. **It knows no other kind of escape
+code,** so one that sets the window's title, say, is left as text.
+
+dist/c/scrollback.h documents each function. This smaller program builds the same way:
 
 ```c
 #include <stdio.h>

@@ -6,6 +6,14 @@
 #include <unistd.h>
 #include "scrollback.h"
 
+// What has been read of a sequence that begins ESC [. Output may stop partway through one.
+typedef struct {
+  bool is_open, is_unknown;
+  bool is_list;     // Whether it has had a semicolon.
+  uint64_t number;  // Its latest number.
+  uint64_t style;   // The style after the numbers before that, if it turns out to be a color.
+} Sequence;
+
 typedef struct {
   scrollback_Buffer buffer;
   int width, height;
@@ -17,6 +25,8 @@ typedef struct {
   // The code point that was just written or was too long, or 0 if the cursor has moved since.
   char32_t previous;
   bool is_discarding;  // Whether code points of width 0 have lost the character that they belong to.
+  bool is_after_escape;
+  Sequence sequence;
 } Terminal;
 
 static void require(bool is_ok, const char *what) {
@@ -73,22 +83,50 @@ static void put(Terminal *terminal, char32_t code) {
   terminal->cursor = written.ok;
 }
 
-// Understands line endings, carriage returns, ESC [ n m (color) and ESC [ K (erase).
+// A style holds just one number, so in a list such as 01;34, only a text color or a reset counts.
+static uint64_t style_after(uint64_t style, uint64_t number) {
+  bool counts = number == 0 || number == 39 || (30 <= number && number <= 37) || (90 <= number && number <= 97);
+  return counts ? number : style;
+}
+
+// A sequence runs to its first character from @ to ~, whether or not it's one that's known here.
+static void read_sequence(Terminal *terminal, char32_t code) {
+  Sequence *sequence = &terminal->sequence;
+  uint64_t number = sequence->number;
+  if ('@' <= code && code <= '~') {
+    sequence->is_open = false;
+    if (sequence->is_unknown) return;
+    if (code == 'm') terminal->style = sequence->is_list ? style_after(sequence->style, number) : number;
+    if (code == 'K' && !sequence->is_list && number <= 2) scrollback_Buffer_erase_from(&terminal->buffer, terminal->cursor);
+  } else if ('0' <= code && code <= '9') {
+    if (number >= UINT64_MAX / 10) sequence->is_unknown = true;
+    sequence->number = number * 10 + (code - '0');
+  } else if (code == ';') {
+    // The numbers after these pick from a larger palette, so 38;5;31 isn't red.
+    if (number == 38 || number == 48 || number == 58) sequence->is_unknown = true;
+    sequence->style = style_after(sequence->style, number);
+    sequence->number = 0;
+    sequence->is_list = true;
+  } else {
+    sequence->is_unknown = true;
+  }
+}
+
+// Understands line endings, carriage returns, ESC [ … m (color) and ESC [ n K (erase).
 static void feed(Terminal *terminal, const char32_t *text) {
   for (; *text; text++) {
-    if (*text == '\n') {
+    if (terminal->sequence.is_open) {
+      read_sequence(terminal, *text);
+    } else if (terminal->is_after_escape && *text == '[') {
+      terminal->sequence = (Sequence){.is_open = true, .style = terminal->style};
+    } else if (*text == '\n') {
       new_line(terminal);
     } else if (*text == '\r') {
       carriage_return(terminal);
-    } else if (text[0] == '\033' && text[1] == '[') {
-      uint64_t number = 0;
-      for (text += 2; *text >= '0' && *text <= '9'; text++) number = number * 10 + (*text - '0');
-      if (*text == 0) return;
-      if (*text == 'm') terminal->style = number;
-      if (*text == 'K') scrollback_Buffer_erase_from(&terminal->buffer, terminal->cursor);
-    } else {
+    } else if (*text != '\033') {
       put(terminal, *text);
     }
+    terminal->is_after_escape = *text == '\033';
   }
 }
 

@@ -261,6 +261,16 @@ static void test_no_sequence_becomes_text(int count) {
   }
 }
 
+static void test_erasing(void) {
+  check_text(20, U"downloading 99%\033[2K\rdone", "done");
+  check_text(20, U"abcdef\rxy\033[1K", "   def");
+  check_text(20, U"abcdef\rxy\033[1Kz", "  zdef");
+
+  // What would have joined an erased character doesn't join a space.
+  check_text(20, U"\U0001f469\u200d\033[1K\U0001f4bbx", "  x");
+  check_output(terminal_of(4, 10, 3), U"abc\U0001f44d\033[1K\U0001f3fd", "   ");
+}
+
 // Plays some text, a resize, and then a status message that's replaced by a last one.
 static scrollback_Text redrawn(int old_width, unsigned text, int width, unsigned message) {
   Terminal terminal = new_terminal(old_width);
@@ -303,6 +313,7 @@ int main(void) {
   test_joined();
   test_too_long();
   test_sequences();
+  test_erasing();
   test_clearing();
   test_clearing_warns();
 }

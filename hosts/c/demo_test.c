@@ -271,6 +271,60 @@ static void test_erasing(void) {
   check_output(terminal_of(4, 10, 3), U"abc\U0001f44d\033[1K\U0001f3fd", "   ");
 }
 
+// Plays some text, writes a word from the start of its last row, and erases. Then checks every cell.
+static void check_erase(int width, unsigned text, unsigned word, char32_t mode) {
+  Terminal terminal = new_terminal(width);
+  feed(&terminal, U"\033[31m");
+  feed_word(&terminal, text, 'a', U'日');
+  feed(&terminal, U"\r");
+  feed_word(&terminal, word, 'b', U'本');
+  int64_t cursor = terminal.cursor, start = terminal.row_start;
+
+  scrollback_CellSlice cells = scrollback_Buffer_line_cells(&terminal.buffer, 0).value;
+  scrollback_Cell expected[32];
+  size_t size = 0;
+  for (int64_t x = 0; x < (int64_t)cells.size; x++) {
+    int64_t character = cells.data[x].width == 0 ? x - 1 : x;
+    if ((mode == '0' && character >= cursor) || (mode == '2' && character >= start)) break;
+    bool is_blank = mode == '1' && start <= character && character <= cursor;
+    expected[size++] = is_blank ? (scrollback_Cell){.code = ' ', .width = 1} : cells.data[x];
+  }
+
+  feed(&terminal, (char32_t[]){'\033', '[', mode, 'K', 0});
+  cells = scrollback_Buffer_line_cells(&terminal.buffer, 0).value;
+  CHECK(cells.size == size && terminal.cursor == cursor);
+  for (size_t x = 0; x < size; x++) {
+    scrollback_Cell cell = cells.data[x];
+    CHECK(cell.code == expected[x].code && cell.width == expected[x].width && cell.style == expected[x].style);
+  }
+  feed(&terminal, U"\r");
+  CHECK(terminal.cursor == start);
+  scrollback_drop_Buffer(&terminal.buffer);
+}
+
+static int64_t row_start_after(int old_width, unsigned text, const char32_t *erase, int width) {
+  Terminal terminal = new_terminal(old_width);
+  feed_word(&terminal, text, 'a', U'日');
+  feed(&terminal, erase);
+  resize(&terminal, width);
+  feed(&terminal, U"\r");
+  scrollback_drop_Buffer(&terminal.buffer);
+  return terminal.cursor;
+}
+
+static void test_every_erase(int width) {
+  for (unsigned text = 1; text < 1u << 8; text++) {
+    for (unsigned word = 1; word < 1u << 5; word++) {
+      for (char32_t mode = '0'; mode <= '2'; mode++) check_erase(width, text, word, mode);
+    }
+
+    // ESC[2K leaves the cursor past the line's end. A resize puts it in the row that spaces would have.
+    for (int new_width = 2; new_width <= 6; new_width++) {
+      CHECK(row_start_after(width, text, U"\033[2K", new_width) == row_start_after(width, text, U"\033[1K", new_width));
+    }
+  }
+}
+
 // Plays some text, a resize, and then a status message that's replaced by a last one.
 static scrollback_Text redrawn(int old_width, unsigned text, int width, unsigned message) {
   Terminal terminal = new_terminal(old_width);
@@ -309,6 +363,7 @@ int main(void) {
     test_code_points_stay_with_their_character(max_cells, U"\a\033[31m");
   }
   for (int count = 0; count <= 3; count++) test_no_sequence_becomes_text(count);
+  for (int width = 2; width <= 6; width++) test_every_erase(width);
   test_carriage_return();
   test_joined();
   test_too_long();

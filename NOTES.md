@@ -70,3 +70,6 @@
   arrives in pieces. None of it becomes text, and one that the demo doesn't know does nothing.
 - The demo's style is one number, which `ESC[nm` sets. In a list such as `01;34`, the last text color
   or reset counts. It doesn't know a list with a color from a larger palette, such as `38;5;31`.
+- In the demo, `ESC[K` erases from the cursor, and `ESC[2K` from where a carriage return would go.
+  `ESC[1K` turns the characters from there through the cursor's into spaces of style 0, and never
+  lengthens the line. None moves the cursor. What would have joined an erased character is discarded.

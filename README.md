@@ -226,7 +226,8 @@ under that heading. A header from `stet build`, which proves nothing, lists ever
 ## What's only tested
 
 - The C interface, by the programs in hosts/c, which also run a large history and very long lines.
-- The demo, including where its carriage returns go and what it gives a width of 0.
+- The demo, including where its carriage returns go, its escape codes, what it gives a width of 0, what
+  it discards as too long, and how it shows a selected line feed and warns after clearing.
 - That the window keeps its size until you resize it. The rules for rows are proved for whatever size
   the buffer holds.
 - That a character can take as many as 30 joined code points. It's proved that none gets more.

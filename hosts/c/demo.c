@@ -83,6 +83,30 @@ static void put(Terminal *terminal, char32_t code) {
   terminal->cursor = written.ok;
 }
 
+// Turns the characters from the row's start through the cursor's into spaces. It never lengthens the
+// line, so no write is refused.
+static void blank_through_cursor(Terminal *terminal) {
+  scrollback_Buffer *buffer = &terminal->buffer;
+  scrollback_CellSlice cells = scrollback_Buffer_line_cells(buffer, scrollback_Buffer_end(buffer).line).value;
+  int64_t end = (int64_t)cells.size;
+  if (terminal->cursor < end) end = terminal->cursor + (cells.data[terminal->cursor].width == 2 ? 2 : 1);
+
+  scrollback_Character space = {.code = ' ', .width = 1};
+  for (int64_t column = terminal->row_start; column < end; column++) {
+    scrollback_Buffer_overwrite(buffer, column, (scrollback_CharacterSlice){&space, 1});
+  }
+}
+
+// ESC [ n K erases from the cursor for 0, through it for 1, and on both sides for 2. It never moves it.
+static void erase(Terminal *terminal, uint64_t mode) {
+  if (mode == 0) scrollback_Buffer_erase_from(&terminal->buffer, terminal->cursor);
+  if (mode == 1) blank_through_cursor(terminal);
+  if (mode == 2) scrollback_Buffer_erase_from(&terminal->buffer, terminal->row_start);
+
+  // The character before the cursor has gone, so there's nothing for the rest of it to join.
+  if (mode != 0 && terminal->cursor > terminal->row_start) terminal->is_discarding = true;
+}
+
 // A style holds just one number, so in a list such as 01;34, only a text color or a reset counts.
 static uint64_t style_after(uint64_t style, uint64_t number) {
   bool counts = number == 0 || number == 39 || (30 <= number && number <= 37) || (90 <= number && number <= 97);
@@ -97,7 +121,7 @@ static void read_sequence(Terminal *terminal, char32_t code) {
     sequence->is_open = false;
     if (sequence->is_unknown) return;
     if (code == 'm') terminal->style = sequence->is_list ? style_after(sequence->style, number) : number;
-    if (code == 'K' && !sequence->is_list && number <= 2) scrollback_Buffer_erase_from(&terminal->buffer, terminal->cursor);
+    if (code == 'K' && !sequence->is_list && number <= 2) erase(terminal, number);
   } else if ('0' <= code && code <= '9') {
     if (number >= UINT64_MAX / 10) sequence->is_unknown = true;
     sequence->number = number * 10 + (code - '0');
@@ -179,6 +203,8 @@ static void resize(Terminal *terminal, int width) {
 
   scrollback_Position cursor = {scrollback_Buffer_end(&terminal->buffer).line, terminal->cursor};
   terminal->row_start = terminal->cursor - scrollback_Buffer_place_of(&terminal->buffer, &cursor).value.column;
+  // An erase can leave the cursor past the line's end, in a row that has no text yet.
+  while (terminal->cursor - terminal->row_start > width) terminal->row_start += width;
   terminal->width = width;
 }
 

@@ -181,8 +181,8 @@ These hold for every input, at any size.
   no other control code but tab. Invisible characters that aren't control codes, such as U+202E, are
   copied as they were written.
 - A row's highlight is on just the cells that are copied. Its ending is selected exactly when it's its
-  line's last row, and the copy has that line's line feed. So if all of the selection is on the screen,
-  it copies a line feed only if a row shows one.
+  line's last row, and the copy has that line's line feed. So if both ends of the selection are on the
+  screen, it copies a line feed only if a row shows one.
 
 **Rows**
 - No row, selection, highlight, search hit or overwrite leaves half of a wide character.

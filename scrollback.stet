@@ -647,8 +647,8 @@ export fn Buffer.selected_text(self) -> Text {
   text_of(@history, @selection() else return "")
 }
 
-// **No hidden line feed.** If all of the selection is on the screen, its copy has a line feed
-// exactly when a row shows one.
+// **No hidden line feed.** If both ends of the selection are on the screen, its copy has a line
+// feed exactly when a row shows one.
 pub proof fn copied_line_feeds_are_shown(buffer: Buffer, span: Span) {
   require buffer.selection() == span and buffer.shows(span.start) and buffer.shows(span.end)
   claim (buffer.selected_text().bytes.count_of('\n') == 0)
@@ -658,7 +658,6 @@ pub proof fn copied_line_feeds_are_shown(buffer: Buffer, span: Span) {
     // The first line's ending is between the selection's two ends, so it's on the screen too.
     ending = Position { ..span.start, column: buffer.history.cells(span.start.line).size }
     layouts.rows_are_in_order(buffer.layout)
-    prove buffer.shows(ending)
     prove buffer.place_of(ending) is some(place)
       and buffer.visible_row(place.row)?.is_ending_selected == true
   } else {

@@ -58,6 +58,15 @@ static void many_lines(void) {
   }
   lap("read 10,000 screens");
 
+  // Each line has three rows and is selected, and the last 16 are in the bottom screenful.
+  for (int64_t line = 9 * LINES; line < 10 * LINES; line++) {
+    scrollback_Position hit = {.line = line, .column = LINE_CELLS - 2};
+    CHECK_OK(scrollback_Buffer_scroll_to(&buffer, &hit));
+    scrollback_RowOrNone row = scrollback_Buffer_visible_row(&buffer, scrollback_Buffer_place_of(&buffer, &hit).value.row);
+    CHECK(row.is_some && row.value.is_ending_selected && !scrollback_Buffer_is_following(&buffer));
+  }
+  lap("scroll to the end of each line");
+
   CHECK(count_hits(&buffer, "EF日") == LINES);
   lap("search them");
 

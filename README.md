@@ -59,8 +59,9 @@ Each name begins with `scrollback_Buffer_`.
 - **A position is a line's number and a column of the unwrapped line,** so any that you keep, such as
   your cursor or a search hit, is still right after a resize.
 - **The window either follows the output or holds a position.** It follows after `scroll_to` at or
-  past the end of the current line, or a `scroll_by` that ends at the bottom. Any other scroll holds
-  its position on the screen. Output may move that up the window, but no further than the top row.
+  past the end of the current line, or a `scroll_by` that ends at the bottom, even if it was there
+  already. Any other scroll holds its position on the screen. Output may move that up the window, but
+  no further than the top row.
 - **Draw a selected line feed,** since pasting one can run a command. It has no cell, so a line's last
   row says `is_ending_selected` when the copy has its line feed, even if the line is empty.
 - **A style is 64 bits of your own,** which come back in each cell. Gaps have style 0.
@@ -71,6 +72,8 @@ Each name begins with `scrollback_Buffer_`.
 - **A bad argument gives a `Problem`,** such as a control character, U+2028 or U+2029, a window
   under 2 columns wide, or a line that alone would be over the limit on cells. The exception is a
   `matching` that isn't one of its two constants, which aborts.
+- **If your window has one column,** ask for two, and clip. If a write is too long, you choose
+  whether to end the line or discard the output.
 - **Free** the buffer, copied text and search hits with `scrollback_drop_…`. Copied text has a size,
   and no zero byte after it. A row's cells are borrowed, until the buffer next changes. If threads
   share a buffer, put a lock around it.

@@ -1,5 +1,11 @@
 import ./src/helpers { characters, full_picture, picture }
 
+const six_lines = "one\ntwo\nthree\nfour\nfive\nsix"
+const acute = "\u{301}"
+const technologist = "\u{1f469}\u{200d}\u{1f4bb}"
+
+fn at(line: Int, column: Int) -> Position { Position { line, column } }
+
 fn Buffer.print(edit self, text: Str) {
   for index, line in text.split('\n').list() {
     if index > 0 { @end_line() }
@@ -13,13 +19,38 @@ fn buffer_of(text: Str, width: Int, height: Int, max_lines: Int = 100) -> Buffer
   buffer
 }
 
-fn Buffer.screen(self) -> List<Text> {
-  var rows = List<Text>()
-  while @visible_row(rows.size) is some(row) { rows.push(picture(row.cells)) }
+// Returns what `describe` says of each row of the window, from the top.
+fn Buffer.map_rows<T: Owned>(self, describe: fn(Row) -> T) -> List<T> {
+  var rows = List<T>()
+  while @visible_row(rows.size) is some(row) { rows.push(describe(row)) }
   rows
 }
 
-fn at(line: Int, column: Int) -> Position { Position { line, column } }
+fn Buffer.screen(self) -> List<Text> { @map_rows(row => picture(row.cells)) }
+
+fn Buffer.highlights(self) -> List<Text> {
+  @map_rows(row => picture(row.cells[row.selected_from..row.selected_to]))
+}
+
+fn Buffer.selected_endings(self) -> List<Bool> { @map_rows(row => row.is_ending_selected) }
+
+// The window's rows, as a terminal would draw them.
+fn Buffer.drawn(self) -> List<Text> {
+  @map_rows(row => {
+    var text = ""
+    for index, cell in row.cells {
+      if cell.width == 0 { continue }
+      text.push_char(cell.code)
+      for code in @joined_at(at(row.start.line, row.start.column + index)) { text.push_char(code) }
+    }
+
+    text
+  })
+}
+
+fn Buffer.last_line(self) -> Text { full_picture(@history.line(@end().line)) }
+
+// ---- Writing and wrapping ----
 
 test "the window shows the newest rows" {
   buffer = buffer_of("one\ntwo three\n$ ", 5, 3)
@@ -83,6 +114,8 @@ test "a dropped line takes all of its rows with it" {
   expect buffer.line_cells(each(0, 3)) is none
 }
 
+// ---- Scrolling, and places in the window ----
+
 test "scrolling stops at both ends, and follows the output only at the bottom" {
   var buffer = buffer_of("a\nb\nc\nd", 5, 2)
   buffer.scroll_by(-1)
@@ -125,8 +158,6 @@ test "scrolling to the end follows the output, and scrolling past it is refused"
   buffer.scroll_to(buffer.end())
   expect buffer.screen() == ["c"] and buffer.is_following()
 }
-
-const six_lines = "one\ntwo\nthree\nfour\nfive\nsix"
 
 test "a hit in the last screenful stays on the screen through output and a resize" {
   var buffer = buffer_of(six_lines, 10, 3)
@@ -180,14 +211,7 @@ test "a position's place may be outside the window" {
   expect buffer.place_of(each(at(0, 0), at(3, 0), at(2, -1))) is none
 }
 
-fn Buffer.highlights(self) -> List<Text> {
-  var rows = List<Text>()
-  while @visible_row(rows.size) is some(row) {
-    rows.push(picture(row.cells[row.selected_from..row.selected_to]))
-  }
-
-  rows
-}
+// ---- Selecting and copying ----
 
 test "a selection copies the same text at every width, with no breaks where it wraps" {
   var buffer = buffer_of("make 日本語 docs\n\ndone  \n$ ", 7, 3)
@@ -202,12 +226,6 @@ test "each row says which of its cells are selected" {
   expect buffer.highlights() == ["", "", "fg", "hij", "kl", "", ""]
   buffer.clear_selection()
   expect buffer.highlights().all(row => row.is_empty()) and buffer.selected_text() == ""
-}
-
-fn Buffer.selected_endings(self) -> List<Bool> {
-  var rows = List<Bool>()
-  while @visible_row(rows.size) is some(row) { rows.push(row.is_ending_selected) }
-  rows
 }
 
 test "a row shows whether its line feed would be copied" {
@@ -321,6 +339,8 @@ test "a refused selection leaves the old one" {
   expect buffer.selected_text() == "ab"
 }
 
+// ---- Bookmarks ----
+
 test "a bookmark is gone once its line is dropped, by either limit" {
   var buffer = buffer_of("", 9, 1, max_lines: 3)
   first = buffer.add_bookmark(0)
@@ -368,6 +388,8 @@ test "the previous and next prompts are found among those that are kept" {
   expect lines.map(line => buffer.bookmark_after(line)) == [1, 1, 2, 2, none, none, none]
 }
 
+// ---- Searching ----
+
 test "a hit that spans rows can be selected, even after a resize" {
   var buffer = buffer_of("ok\nan Error here", 4, 1)
   [hit] = buffer.search("error", :ignore_case, 0, 1) else panic("there's one hit")
@@ -386,9 +408,7 @@ test "a search covers the lines that were asked for and are kept" {
   expect buffer.search([0xff], :exact, 0, 3) fails :bad_query
 }
 
-const acute = "\u{301}"
-
-fn Buffer.last_line(self) -> Text { full_picture(@history.line(@end().line)) }
+// ---- Joined code points ----
 
 test "a code point that joins later takes no column, and its style is ignored" {
   var buffer = buffer_of("", 4, 5)
@@ -452,23 +472,6 @@ test "each joined code point counts as a cell for as long as it's kept" {
   expect buffer.last_line() == "xe" + acute.repeat(4)
 }
 
-// The window's rows, as a terminal would draw them.
-fn Buffer.drawn(self) -> List<Text> {
-  var rows = List<Text>()
-  while @visible_row(rows.size) is some(row) {
-    var text = ""
-    for index, cell in row.cells {
-      if cell.width == 0 { continue }
-      text.push_char(cell.code)
-      for code in @joined_at(at(row.start.line, row.start.column + index)) { text.push_char(code) }
-    }
-
-    rows.push(text)
-  }
-
-  rows
-}
-
 test "Thai wraps by its columns, and is copied with all of its code points" {
   var buffer = buffer_of("สวัสดีครับ", 10, 5)
   expect buffer.end() == at(0, 7)
@@ -479,8 +482,6 @@ test "Thai wraps by its columns, and is copied with all of its code points" {
   buffer.select(at(0, 1), at(0, 2))
   expect buffer.selected_text() == "\u{e27}\u{e31}"
 }
-
-const technologist = "\u{1f469}\u{200d}\u{1f4bb}"
 
 test "a joined emoji is wrapped, selected and overwritten as one character" {
   var buffer = buffer_of("ab{technologist}c", 10, 5)
@@ -493,6 +494,8 @@ test "a joined emoji is wrapped, selected and overwritten as one character" {
   _ = buffer.overwrite(3, characters("x"))
   expect buffer.last_line() == "ab xc"
 }
+
+// ---- Clearing the scrollback ----
 
 test "clearing removes the rows above the window for good" {
   var buffer = buffer_of(six_lines, 10, 3)

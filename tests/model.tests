@@ -1,5 +1,5 @@
-// A slow, plain scrollback, written from the spec and NOTES.md. It keeps characters and not cells,
-// never forgets a line, and wraps everything afresh whenever it's asked.
+// A slow, plain scrollback, written from SPEC.md, README.md and NOTES.md. It keeps characters and
+// not cells, never forgets a line, and wraps everything afresh whenever it's asked.
 
 import scrollback { Character, Limits, Position, Problem }
 

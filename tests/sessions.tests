@@ -193,6 +193,28 @@ fn run_session(limits: Limits, steps: [Step], scale: Int = 1) {
   }
 }
 
+fn random_step(edit rng: random.Rng, may_clear: Bool) -> Step {
+  numbers = List.filled_by(rng.below(6), _ => Small(rng.below(13)))
+  match rng.below(if may_clear { 15 } else { 14 }) {
+    0..=2 => :append(numbers)
+    3..=4 => :overwrite(rng.below(13), numbers)
+    5 => :erase_from(rng.below(13))
+    6..=7 => :end_line
+    8 => :resize(rng.below(13), rng.below(13))
+    9 => :scroll_by(rng.below(13))
+    10 => :scroll_to(rng.below(13), rng.below(13))
+    11 => :select(rng.below(13), rng.below(13), rng.below(13), rng.below(13))
+    12 => :join(rng.below(13), rng.below(13))
+    13 => :add_bookmark(rng.below(13))
+    else => :clear_scrollback
+  }
+}
+
+fn random_steps(seed: Size, count: Size, may_clear: Bool) -> List<Step> {
+  var rng = random.new(u64(seed))
+  List.filled_by(count, _ => random_step(edit rng, may_clear))
+}
+
 test "a buffer agrees with the model" (lines: Small, cells: Small, steps: List<Step>) {
   run_session(Limits { max_lines: 1 + lines, max_cells: 1 + 4 * cells }, steps)
 }
@@ -216,29 +238,13 @@ test "text leaves the same line whether it's written at once or in pieces" (
   compare_history(buffer, at_once)
 }
 
-fn random_step(edit rng: random.Rng) -> Step {
-  numbers = List.filled_by(rng.below(6), _ => Small(rng.below(13)))
-  match rng.below(14) {
-    0..=2 => :append(numbers)
-    3..=4 => :overwrite(rng.below(13), numbers)
-    5 => :erase_from(rng.below(13))
-    6..=7 => :end_line
-    8 => :resize(rng.below(13), rng.below(13))
-    9 => :scroll_by(rng.below(13))
-    10 => :scroll_to(rng.below(13), rng.below(13))
-    11 => :select(rng.below(13), rng.below(13), rng.below(13), rng.below(13))
-    12 => :join(rng.below(13), rng.below(13))
-    else => :add_bookmark(rng.below(13))
-  }
-}
-
-// Generated lists are mostly too short to fill the history many times over.
+// Generated lists are mostly too short to fill the history many times over. These sessions never
+// clear, so that their histories stay full.
 test "a buffer agrees with the model through long sessions" {
   set_time_limit(120s)
   seed = each(0..20)
-  var rng = random.new(u64(seed))
-  steps = List.filled_by(500, _ => random_step(edit rng))
-  run_session(Limits { max_lines: 2 + seed % 7, max_cells: 15 + 4 * seed }, steps)
+  limits = Limits { max_lines: 2 + seed % 7, max_cells: 15 + 4 * seed }
+  run_session(limits, random_steps(seed, 500, may_clear: false))
 }
 
 // The window starts 80 columns wide, lines have hundreds of cells, and a selection may start over a
@@ -246,20 +252,14 @@ test "a buffer agrees with the model through long sessions" {
 test "a buffer agrees with the model at the size of a real terminal" {
   set_time_limit(120s)
   seed = each(0..4)
-  var rng = random.new(u64(seed))
-  steps = List.filled_by(500, _ => random_step(edit rng))
-  run_session(Limits { max_lines: 25 + 10 * seed, max_cells: 6000 }, steps, scale: 20)
+  limits = Limits { max_lines: 25 + 10 * seed, max_cells: 6000 }
+  run_session(limits, random_steps(seed, 500, may_clear: false), scale: 20)
 }
 
-// The sessions above never clear, so that their histories stay full.
 test "a buffer agrees with the model through long sessions that clear the scrollback" {
   set_time_limit(120s)
   seed = each(0..20)
-  var rng = random.new(u64(seed))
-  steps = List.filled_by(400, _ => {
-    if rng.below(15) == 0 { Step.clear_scrollback } else { random_step(edit rng) }
-  })
-
   scale = 1 + seed % 3
-  run_session(Limits { max_lines: 4 + seed, max_cells: (30 + 4 * seed) * scale }, steps, scale)
+  limits = Limits { max_lines: 4 + seed, max_cells: (30 + 4 * seed) * scale }
+  run_session(limits, random_steps(seed, 400, may_clear: true), scale)
 }

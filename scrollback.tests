@@ -114,6 +114,16 @@ test "a dropped line takes all of its rows with it" {
   expect buffer.line_cells(each(0, 3)) is none
 }
 
+test "one far overwrite can drop the whole history, and erasing doesn't bring it back" {
+  var buffer = buffer_of("one", 10, 3)
+  id = buffer.add_bookmark(0)
+  buffer.print("\ntwo\n")
+  expect buffer.overwrite(999, characters("x")) == 1000
+  expect buffer.start() == at(2, 0) and buffer.bookmark(id) == :gone
+  buffer.erase_from(0)
+  expect buffer.start() == at(2, 0) and buffer.row_count() == 1
+}
+
 // ---- Scrolling, and places in the window ----
 
 test "scrolling stops at both ends, and follows the output only at the bottom" {
@@ -192,6 +202,14 @@ test "scrolling to the current line follows the output only at or past its end" 
   expect buffer.screen() == ["four", "five", "six"] and buffer.is_following()
 }
 
+test "a position is still held after its text is erased" {
+  var buffer = buffer_of(six_lines, 10, 3)
+  buffer.scroll_to(at(5, 2))
+  buffer.erase_from(0)
+  buffer.print("\na\nb\nc")
+  expect buffer.screen() == ["", "a", "b"] and not buffer.is_following()
+}
+
 test "the mouse finds the nearest position" {
   buffer = buffer_of("top\nab日c\nxy", 3, 3)
   expect buffer.screen() == ["ab", "日>c", "xy"]
@@ -218,6 +236,15 @@ test "a selection copies the same text at every width, with no breaks where it w
   buffer.select(at(3, 1), at(0, 2))
   buffer.resize(each(2..20), 3)
   expect buffer.selected_text() == "ke 日本語 docs\n\ndone  \n$"
+}
+
+test "a wide tab wraps whole, and is copied as one tab" {
+  var buffer = buffer_of("a", 10, 3)
+  buffer.append([Character { style: 0, code: 9, width: 2 }])
+  buffer.print("b")
+  buffer.select(at(0, 0), at(0, 4))
+  buffer.resize(2, 3)
+  expect buffer.row_count() == 3 and buffer.selected_text() == "a\tb"
 }
 
 test "each row says which of its cells are selected" {
@@ -376,6 +403,15 @@ test "a bookmark is shown on the row that has its cell" {
   expect buffer.visible_row(each(0, 1, 3))?.bookmark is none
 }
 
+test "a bookmark stays put when its cell is erased, and is shown on its line's last row" {
+  var buffer = buffer_of("abcdefghijkl", 10, 3)
+  id = buffer.add_bookmark(11)
+  expect buffer.map_rows(row => row.bookmark) == [none, id]
+  buffer.erase_from(0)
+  expect buffer.bookmark(id) == :at(at(0, 11))
+  expect buffer.map_rows(row => row.bookmark) == [id]
+}
+
 test "the previous and next prompts are found among those that are kept" {
   var buffer = buffer_of("", 9, 1, max_lines: 6)
   for _ in 0..3 {
@@ -406,6 +442,12 @@ test "a search covers the lines that were asked for and are kept" {
   expect buffer.search("a", :exact, 2, 2) == [Span { start: at(2, 0), end: at(2, 1) }]
   expect buffer.search("a", :exact, 3, 2) == []
   expect buffer.search([0xff], :exact, 0, 3) fails :bad_query
+}
+
+test "ignoring case never turns one code point into two" {
+  buffer = buffer_of("Straße", 10, 3)
+  expect buffer.search("STRAßE", :ignore_case, 0, 0) == [Span { start: at(0, 0), end: at(0, 6) }]
+  expect buffer.search("STRASSE", :ignore_case, 0, 0) == []
 }
 
 // ---- Joined code points ----
@@ -531,6 +573,13 @@ test "a selection keeps just the part that wasn't cleared" {
   buffer.select(at(1, 1), at(4, 2))
   expect buffer.clear_scrollback() == 3
   expect buffer.selected_text() == "four\nfi"
+}
+
+test "a selected line feed that wasn't cleared is still copied and shown" {
+  var buffer = buffer_of(six_lines, 10, 3)
+  buffer.select(at(1, 0), at(4, 0))
+  expect buffer.clear_scrollback() == 3
+  expect buffer.selected_text() == "four\n" and buffer.selected_endings() == [true, false, false]
 }
 
 test "a selection that was all cleared is gone" {

@@ -10,21 +10,12 @@ static Terminal terminal_of(int64_t max_cells, int width, int height) {
 
 static Terminal new_terminal(int width) { return terminal_of(1000, width, 5); }
 
-// Returns all of the terminal's text, and frees its buffer.
-static scrollback_Text finish(Terminal *terminal) {
-  scrollback_Buffer *buffer = &terminal->buffer;
-  scrollback_Position start = scrollback_Buffer_start(buffer), end = scrollback_Buffer_end(buffer);
-  CHECK_OK(scrollback_Buffer_select(buffer, &start, &end));
-  scrollback_Text text = scrollback_Buffer_selected_text(buffer);
-  scrollback_drop_Buffer(buffer);
-  return text;
-}
-
+// Plays the output, checks all of the text that the terminal then has, and frees its buffer.
 static void check_output(Terminal terminal, const char32_t *output, const char *expected) {
   feed(&terminal, output);
-  scrollback_Text text = finish(&terminal);
-  CHECK(text.size == strlen(expected) && memcmp(text.data, expected, text.size) == 0);
-  scrollback_drop_Text(&text);
+  select_all(&terminal.buffer);
+  CHECK(copies(&terminal.buffer, expected));
+  scrollback_drop_Buffer(&terminal.buffer);
 }
 
 static void check_text(int width, const char32_t *output, const char *expected) {
@@ -72,8 +63,8 @@ static void test_too_long(void) {
 }
 
 static void check_same_text(Terminal *terminal, Terminal *model) {
-  scrollback_Text found = finish(terminal), expected = finish(model);
-  CHECK(found.size == expected.size && (found.size == 0 || memcmp(found.data, expected.data, found.size) == 0));
+  scrollback_Text found = copy_all(&terminal->buffer), expected = copy_all(&model->buffer);
+  CHECK(is_same_text(found, expected));
   scrollback_drop_Text(&found);
   scrollback_drop_Text(&expected);
 }
@@ -119,6 +110,8 @@ static void test_code_points_stay_with_their_character(int64_t max_cells, const 
       }
     }
     check_same_text(&terminal, &model);
+    scrollback_drop_Buffer(&terminal.buffer);
+    scrollback_drop_Buffer(&model.buffer);
   }
 }
 
@@ -159,11 +152,7 @@ static void test_clearing(void) {
   feed(&terminal, U"1\n2\n3\n4\n5\nabcdef\r");
   scrollback_Buffer_scroll_by(&terminal.buffer, -2);
   CHECK(clear_scrollback(&terminal) == 2 && scrollback_Buffer_is_following(&terminal.buffer));
-  feed(&terminal, U"X");
-  scrollback_Text text = finish(&terminal);
-  const char *expected = "3\n4\n5\nabcdXf";
-  CHECK(text.size == strlen(expected) && memcmp(text.data, expected, text.size) == 0);
-  scrollback_drop_Text(&text);
+  check_output(terminal, U"X", "3\n4\n5\nabcdXf");
 }
 
 // Plays a word that has a character for each bit of `bits` below its highest 1. A 1 is wide.
@@ -334,7 +323,9 @@ static scrollback_Text redrawn(int old_width, unsigned text, int width, unsigned
   feed(&terminal, U"\r");
   feed_word(&terminal, message, 'b', U'本');
   feed(&terminal, U"\rok\033[K");
-  return finish(&terminal);
+  scrollback_Text copied = copy_all(&terminal.buffer);
+  scrollback_drop_Buffer(&terminal.buffer);
+  return copied;
 }
 
 // A message that fits in a row leaves no trace once it's replaced, whatever came before it.
@@ -344,7 +335,7 @@ static void test_replaced_messages(int old_width, int width) {
     for (unsigned message = 2; message < 2u << width; message++) {
       if (word_width(message) > width) continue;
       scrollback_Text found = redrawn(old_width, text, width, message);
-      CHECK(found.size == expected.size && memcmp(found.data, expected.data, found.size) == 0);
+      CHECK(is_same_text(found, expected));
       scrollback_drop_Text(&found);
     }
     scrollback_drop_Text(&expected);

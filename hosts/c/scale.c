@@ -13,12 +13,6 @@ static void lap(const char *what) {
   last = now;
 }
 
-static scrollback_Text copy_all(scrollback_Buffer *buffer) {
-  scrollback_Position start = scrollback_Buffer_start(buffer), end = scrollback_Buffer_end(buffer);
-  CHECK_OK(scrollback_Buffer_select(buffer, &start, &end));
-  return scrollback_Buffer_selected_text(buffer);
-}
-
 static size_t count_hits(const scrollback_Buffer *buffer, const char *query) {
   scrollback_Bytes bytes = {(const uint8_t *)query, strlen(query)};
   scrollback_SpanListOrProblem hits = scrollback_Buffer_search(buffer, bytes, scrollback_Matching_ignore_case, 0, INT64_MAX);
@@ -72,7 +66,7 @@ static void many_lines(void) {
 
   CHECK_OK(scrollback_Buffer_resize(&buffer, 2, HEIGHT));
   scrollback_Text after = scrollback_Buffer_selected_text(&buffer);
-  CHECK(after.size == before.size && memcmp(after.data, before.data, after.size) == 0);
+  CHECK(is_same_text(after, before));
   lap("resize to 2 columns, and copy again");
 
   // Each line has 30 rows, so the last screenful is the empty current line and parts of two more.

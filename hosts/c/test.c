@@ -86,13 +86,6 @@ static void test_scrolling(void) {
   scrollback_drop_Buffer(&buffer);
 }
 
-static bool copies(const scrollback_Buffer *buffer, const char *expected) {
-  scrollback_Text text = scrollback_Buffer_selected_text(buffer);
-  bool is_same = text.size == strlen(expected) && (text.size == 0 || memcmp(text.data, expected, text.size) == 0);
-  scrollback_drop_Text(&text);
-  return is_same;
-}
-
 static void test_selecting(void) {
   scrollback_Buffer buffer = new_buffer(10, 100, 80, 9);
   print(&buffer, U"aé日😀\nxyz");
@@ -161,8 +154,7 @@ static void test_clearing(void) {
   scrollback_Buffer buffer = new_buffer(10, 100, 3, 2);
   CHECK(scrollback_Buffer_clear_scrollback(&buffer) == 0);
   print(&buffer, U"secret\nab日本\n$");
-  scrollback_Position start = scrollback_Buffer_start(&buffer), end = scrollback_Buffer_end(&buffer);
-  CHECK_OK(scrollback_Buffer_select(&buffer, &start, &end));
+  select_all(&buffer);
 
   // The second line is partly in the window, so all of it stays.
   CHECK(scrollback_Buffer_clear_scrollback(&buffer) == 2 && scrollback_Buffer_top_row(&buffer) == 2);

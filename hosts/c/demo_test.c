@@ -4,11 +4,12 @@
 #undef main
 #include "check.h"
 
-static Terminal terminal_of(int64_t max_cells, int width, int height) {
+static Terminal terminal_with_cell_limit(int64_t max_cells, int width, int height) {
   return (Terminal){.buffer = new_buffer(100, max_cells, width, height), .width = width, .height = height};
 }
 
-static Terminal new_terminal(int width) { return terminal_of(1000, width, 5); }
+// No test prints enough to reach this one's limits.
+static Terminal roomy_terminal(int width, int height) { return terminal_with_cell_limit(1000, width, height); }
 
 // Plays the output, checks all of the text that the terminal then has, and frees its buffer.
 static void check_output(Terminal terminal, const char32_t *output, const char *expected) {
@@ -18,18 +19,21 @@ static void check_output(Terminal terminal, const char32_t *output, const char *
   scrollback_drop_Buffer(&terminal.buffer);
 }
 
-static void check_text(int width, const char32_t *output, const char *expected) {
-  check_output(new_terminal(width), output, expected);
+// Plays a word that has a character for each bit of `bits` below its highest 1. A 1 is wide.
+static void feed_word(Terminal *terminal, unsigned bits, char32_t narrow, char32_t wide) {
+  for (; bits > 1; bits >>= 1) feed(terminal, (char32_t[]){bits & 1 ? wide : narrow, 0});
 }
 
+// ---- Carriage returns ----
+
 static void test_carriage_return(void) {
-  check_text(4, U"abcd\rX", "Xbcd");
-  check_text(4, U"abcdef\rX", "abcdXf");
-  check_text(4, U"abcdef\nghi\rX", "abcdef\nXhi");
-  check_text(4, U"abc日\r10%\r20%", "abc20%");
+  check_output(roomy_terminal(4, 5), U"abcd\rX", "Xbcd");
+  check_output(roomy_terminal(4, 5), U"abcdef\rX", "abcdXf");
+  check_output(roomy_terminal(4, 5), U"abcdef\nghi\rX", "abcdef\nXhi");
+  check_output(roomy_terminal(4, 5), U"abc日\r10%\r20%", "abc20%");
 
   // After a resize, it goes to the start of the row that the cursor is in now.
-  Terminal terminal = new_terminal(4);
+  Terminal terminal = roomy_terminal(4, 5);
   feed(&terminal, U"abcdefgh");
   resize(&terminal, 3);
   feed(&terminal, U"\r");
@@ -40,26 +44,58 @@ static void test_carriage_return(void) {
   scrollback_drop_Buffer(&terminal.buffer);
 }
 
+static int word_width(unsigned bits) { return bits > 1 ? 1 + (bits & 1) + word_width(bits >> 1) : 0; }
+
+// Plays some text, a resize, and then a status message that's replaced by a last one.
+static scrollback_Text redrawn(int old_width, unsigned text, int width, unsigned message) {
+  Terminal terminal = roomy_terminal(old_width, 5);
+  feed_word(&terminal, text, 'a', U'日');
+  feed(&terminal, U"\r");
+  resize(&terminal, width);
+  feed(&terminal, U"\r");
+  feed_word(&terminal, message, 'b', U'本');
+  feed(&terminal, U"\rok\033[K");
+  scrollback_Text copied = copy_all(&terminal.buffer);
+  scrollback_drop_Buffer(&terminal.buffer);
+  return copied;
+}
+
+// A message that fits in a row leaves no trace once it's replaced, whatever came before it.
+static void test_replaced_messages(int old_width, int width) {
+  for (unsigned text = 1; text < 1u << 8; text++) {
+    scrollback_Text expected = redrawn(old_width, text, width, 1);
+    for (unsigned message = 2; message < 2u << width; message++) {
+      if (word_width(message) > width) continue;
+      scrollback_Text found = redrawn(old_width, text, width, message);
+      CHECK(is_same_text(found, expected));
+      scrollback_drop_Text(&found);
+    }
+    scrollback_drop_Text(&expected);
+  }
+}
+
+// ---- Joined code points, and characters that are too long ----
+
 static void test_joined(void) {
   // A mark doesn't wrap a full row, and goes when its character is replaced.
-  check_text(4, U"cafe\u0301\rC", "Cafe\u0301");
-  check_text(4, U"e\u0301x\ro", "ox");
+  check_output(roomy_terminal(4, 5), U"cafe\u0301\rC", "Cafe\u0301");
+  check_output(roomy_terminal(4, 5), U"e\u0301x\ro", "ox");
 
   // One with nothing to join is discarded, and takes nothing else with it.
-  check_text(4, U"a\n\u0301b", "a\nb");
-  check_text(4, U"\u200d\U0001f4bb", "\U0001f4bb");
-  check_text(4, U"a\u200d\n\U0001f4bb", "a\u200d\n\U0001f4bb");
-  check_text(4, U"a\u200d\r\U0001f4bb", "\U0001f4bb");
+  check_output(roomy_terminal(4, 5), U"a\n\u0301b", "a\nb");
+  check_output(roomy_terminal(4, 5), U"\u200d\U0001f4bb", "\U0001f4bb");
+  check_output(roomy_terminal(4, 5), U"a\u200d\n\U0001f4bb", "a\u200d\n\U0001f4bb");
+  check_output(roomy_terminal(4, 5), U"a\u200d\r\U0001f4bb", "\U0001f4bb");
 
   // A joined emoji is one wide character.
-  check_text(4, U"\U0001f469\u200d\U0001f4bbc\rx", "x c");
+  check_output(roomy_terminal(4, 5), U"\U0001f469\u200d\U0001f4bbc\rx", "x c");
 }
 
 static void test_too_long(void) {
-  check_output(terminal_of(4, 10, 3), U"abc\U0001f44d\U0001f3fd", "abc");
-  check_output(terminal_of(4, 10, 3), U"abc\U0001f469\u200d\U0001f4bb", "abc");
-  check_output(terminal_of(4, 10, 3), U"abc\U0001f44d\U0001f3fdd", "abcd");
-  check_output(terminal_of(4, 10, 3), U"abc\U0001f44d\rx\u0301", "x\u0301bc");
+  check_output(terminal_with_cell_limit(4, 10, 3), U"abc\U0001f44d\U0001f3fd", "abc");
+  check_output(terminal_with_cell_limit(4, 10, 3), U"abc\U0001f469\u200d\U0001f4bb", "abc");
+  check_output(terminal_with_cell_limit(4, 10, 3), U"abc\U0001f44d\U0001f3fdd", "abcd");
+  check_output(terminal_with_cell_limit(4, 10, 3), U"abc\U0001f44d\rx\u0301", "x\u0301bc");
 }
 
 static void check_same_text(Terminal *terminal, Terminal *model) {
@@ -101,7 +137,8 @@ static void write_whole(Terminal *model, int whole) {
 // without its own character, and none is lost that had its character and room.
 static void test_code_points_stay_with_their_character(int64_t max_cells, const char32_t *noise) {
   for (int choices = 0; choices < WHOLES * WHOLES * WHOLES * WHOLES * WHOLES; choices++) {
-    Terminal terminal = terminal_of(max_cells, 20, 3), model = terminal_of(max_cells, 20, 3);
+    Terminal terminal = terminal_with_cell_limit(max_cells, 20, 3);
+    Terminal model = terminal_with_cell_limit(max_cells, 20, 3);
     for (int i = 0, rest = choices; i < 5; i++, rest /= WHOLES) {
       write_whole(&model, rest % WHOLES);
       for (const char32_t *code = wholes[rest % WHOLES].codes; *code; code++) {
@@ -114,6 +151,8 @@ static void test_code_points_stay_with_their_character(int64_t max_cells, const 
     scrollback_drop_Buffer(&model.buffer);
   }
 }
+
+// ---- Clearing the scrollback ----
 
 typedef struct {
   int64_t removed;
@@ -132,13 +171,13 @@ static Clearing run_clearing(Terminal *terminal) {
 }
 
 static void test_clearing_warns(void) {
-  Terminal terminal = terminal_of(1000, 10, 3);
+  Terminal terminal = roomy_terminal(10, 3);
   feed(&terminal, U"pw=hunter2 and more\nok\n$");
   Clearing clearing = run_clearing(&terminal);
   CHECK(clearing.removed == 0 && strstr(clearing.message, " 1 row stayed above the window"));
   scrollback_drop_Buffer(&terminal.buffer);
 
-  terminal = terminal_of(1000, 10, 3);
+  terminal = roomy_terminal(10, 3);
   feed(&terminal, U"one\ntwo\nthree\nfour\nfive\nsix");
   clearing = run_clearing(&terminal);
   CHECK(clearing.removed == 3 && clearing.message[0] == 0);
@@ -148,26 +187,19 @@ static void test_clearing_warns(void) {
 // The command keeps the last screenful even if the user had scrolled back, and output goes on from
 // where the cursor was.
 static void test_clearing(void) {
-  Terminal terminal = new_terminal(4);
+  Terminal terminal = roomy_terminal(4, 5);
   feed(&terminal, U"1\n2\n3\n4\n5\nabcdef\r");
   scrollback_Buffer_scroll_by(&terminal.buffer, -2);
   CHECK(clear_scrollback(&terminal) == 2 && scrollback_Buffer_is_following(&terminal.buffer));
   check_output(terminal, U"X", "3\n4\n5\nabcdXf");
 }
 
-// Plays a word that has a character for each bit of `bits` below its highest 1. A 1 is wide.
-static void feed_word(Terminal *terminal, unsigned bits, char32_t narrow, char32_t wide) {
-  for (; bits > 1; bits >>= 1) feed(terminal, (char32_t[]){bits & 1 ? wide : narrow, 0});
-}
-
-static int word_width(unsigned bits) { return bits > 1 ? 1 + (bits & 1) + word_width(bits >> 1) : 0; }
-
 // Whatever was printed, and wherever the user had scrolled to, the command counts each row that's left
 // above the window, and is silent only if there are none.
 static void test_nothing_stays_unannounced(int width, int height) {
   for (unsigned text = 1; text < 1u << 7; text++) {
     for (int lines_after = 0; lines_after <= height; lines_after++) {
-      Terminal terminal = terminal_of(1000, width, height);
+      Terminal terminal = roomy_terminal(width, height);
       feed(&terminal, U"old\n");
       feed_word(&terminal, text, 'a', U'日');
       for (int i = 0; i < lines_after; i++) feed(&terminal, U"\n$");
@@ -183,8 +215,10 @@ static void test_nothing_stays_unannounced(int width, int height) {
   }
 }
 
+// ---- Escape sequences ----
+
 static void check_color(const char32_t *output, uint64_t expected) {
-  Terminal terminal = new_terminal(20);
+  Terminal terminal = roomy_terminal(20, 5);
   feed(&terminal, output);
   scrollback_CellSlice cells = scrollback_Buffer_line_cells(&terminal.buffer, 0).value;
   CHECK(cells.size > 0);
@@ -193,8 +227,8 @@ static void check_color(const char32_t *output, uint64_t expected) {
 }
 
 static void test_sequences(void) {
-  check_text(20, U"\033[01;34msrc", "src");
-  check_text(20, U"\033[?25lok\033[?25h", "ok");
+  check_output(roomy_terminal(20, 5), U"\033[01;34msrc", "src");
+  check_output(roomy_terminal(20, 5), U"\033[?25lok\033[?25h", "ok");
 
   check_color(U"\033[01;34msrc", 34);
   check_color(U"\033[34;1msrc", 34);
@@ -212,7 +246,7 @@ static void test_sequences(void) {
 
 // Plays a sequence into the middle of a blue line, in two pieces, and then an X.
 static void check_sequence(const char32_t *sequence, int cut, bool may_be_color) {
-  Terminal terminal = new_terminal(20);
+  Terminal terminal = roomy_terminal(20, 5);
   feed(&terminal, U"\033[34mabcd\rab");
   char32_t first[8] = {0};
   memcpy(first, sequence, cut * sizeof *first);
@@ -250,19 +284,21 @@ static void test_no_sequence_becomes_text(int count) {
   }
 }
 
+// ---- Erasing ----
+
 static void test_erasing(void) {
-  check_text(20, U"downloading 99%\033[2K\rdone", "done");
-  check_text(20, U"abcdef\rxy\033[1K", "   def");
-  check_text(20, U"abcdef\rxy\033[1Kz", "  zdef");
+  check_output(roomy_terminal(20, 5), U"downloading 99%\033[2K\rdone", "done");
+  check_output(roomy_terminal(20, 5), U"abcdef\rxy\033[1K", "   def");
+  check_output(roomy_terminal(20, 5), U"abcdef\rxy\033[1Kz", "  zdef");
 
   // What would have joined an erased character doesn't join a space.
-  check_text(20, U"\U0001f469\u200d\033[1K\U0001f4bbx", "  x");
-  check_output(terminal_of(4, 10, 3), U"abc\U0001f44d\033[1K\U0001f3fd", "   ");
+  check_output(roomy_terminal(20, 5), U"\U0001f469\u200d\033[1K\U0001f4bbx", "  x");
+  check_output(terminal_with_cell_limit(4, 10, 3), U"abc\U0001f44d\033[1K\U0001f3fd", "   ");
 }
 
 // Plays some text, writes a word from the start of its last row, and erases. Then checks every cell.
 static void check_erase(int width, unsigned text, unsigned word, char32_t mode) {
-  Terminal terminal = new_terminal(width);
+  Terminal terminal = roomy_terminal(width, 5);
   feed(&terminal, U"\033[31m");
   feed_word(&terminal, text, 'a', U'日');
   feed(&terminal, U"\r");
@@ -292,7 +328,7 @@ static void check_erase(int width, unsigned text, unsigned word, char32_t mode) 
 }
 
 static int64_t row_start_after(int old_width, unsigned text, const char32_t *erase, int width) {
-  Terminal terminal = new_terminal(old_width);
+  Terminal terminal = roomy_terminal(old_width, 5);
   feed_word(&terminal, text, 'a', U'日');
   feed(&terminal, erase);
   resize(&terminal, width);
@@ -314,52 +350,28 @@ static void test_every_erase(int width) {
   }
 }
 
-// Plays some text, a resize, and then a status message that's replaced by a last one.
-static scrollback_Text redrawn(int old_width, unsigned text, int width, unsigned message) {
-  Terminal terminal = new_terminal(old_width);
-  feed_word(&terminal, text, 'a', U'日');
-  feed(&terminal, U"\r");
-  resize(&terminal, width);
-  feed(&terminal, U"\r");
-  feed_word(&terminal, message, 'b', U'本');
-  feed(&terminal, U"\rok\033[K");
-  scrollback_Text copied = copy_all(&terminal.buffer);
-  scrollback_drop_Buffer(&terminal.buffer);
-  return copied;
-}
-
-// A message that fits in a row leaves no trace once it's replaced, whatever came before it.
-static void test_replaced_messages(int old_width, int width) {
-  for (unsigned text = 1; text < 1u << 8; text++) {
-    scrollback_Text expected = redrawn(old_width, text, width, 1);
-    for (unsigned message = 2; message < 2u << width; message++) {
-      if (word_width(message) > width) continue;
-      scrollback_Text found = redrawn(old_width, text, width, message);
-      CHECK(is_same_text(found, expected));
-      scrollback_drop_Text(&found);
-    }
-    scrollback_drop_Text(&expected);
-  }
-}
-
 int main(void) {
+  test_carriage_return();
   for (int old_width = 2; old_width <= 6; old_width++) {
     for (int width = 2; width <= 6; width++) test_replaced_messages(old_width, width);
   }
-  for (int width = 2; width <= 5; width++) {
-    for (int height = 1; height <= 3; height++) test_nothing_stays_unannounced(width, height);
-  }
+
+  test_joined();
+  test_too_long();
   for (int max_cells = 1; max_cells <= 8; max_cells++) {
     test_code_points_stay_with_their_character(max_cells, U"");
     test_code_points_stay_with_their_character(max_cells, U"\a\033[31m");
   }
-  for (int count = 0; count <= 3; count++) test_no_sequence_becomes_text(count);
-  for (int width = 2; width <= 6; width++) test_every_erase(width);
-  test_carriage_return();
-  test_joined();
-  test_too_long();
-  test_sequences();
-  test_erasing();
-  test_clearing();
+
   test_clearing_warns();
+  test_clearing();
+  for (int width = 2; width <= 5; width++) {
+    for (int height = 1; height <= 3; height++) test_nothing_stays_unannounced(width, height);
+  }
+
+  test_sequences();
+  for (int count = 0; count <= 3; count++) test_no_sequence_becomes_text(count);
+
+  test_erasing();
+  for (int width = 2; width <= 6; width++) test_every_erase(width);
 }

@@ -96,6 +96,10 @@ static void test_too_long(void) {
   check_output(terminal_with_cell_limit(4, 10, 3), U"abc\U0001f469\u200d\U0001f4bb", "abc");
   check_output(terminal_with_cell_limit(4, 10, 3), U"abc\U0001f44d\U0001f3fdd", "abcd");
   check_output(terminal_with_cell_limit(4, 10, 3), U"abc\U0001f44d\rx\u0301", "x\u0301bc");
+
+  // If only a joined code point is too long, what was written of its character stays.
+  check_output(terminal_with_cell_limit(4, 10, 3), U"abcd\u0301", "abcd");
+  check_output(terminal_with_cell_limit(4, 10, 3), U"abe\u0301\u0302", "abe\u0301");
 }
 
 static void check_same_text(Terminal *terminal, Terminal *model) {
@@ -230,6 +234,9 @@ static void test_sequences(void) {
   check_output(roomy_terminal(20, 5), U"\033[01;34msrc", "src");
   check_output(roomy_terminal(20, 5), U"\033[?25lok\033[?25h", "ok");
 
+  // Only a [ that comes straight after an ESC opens a sequence.
+  check_output(roomy_terminal(20, 5), U"\033a[b\033\n[c\033\033[md\033[\033m[e", "a[b\n[cd[e");
+
   check_color(U"\033[01;34msrc", 34);
   check_color(U"\033[34;1msrc", 34);
   check_color(U"\033[0;94msrc", 94);
@@ -290,6 +297,7 @@ static void test_erasing(void) {
   check_output(roomy_terminal(20, 5), U"downloading 99%\033[2K\rdone", "done");
   check_output(roomy_terminal(20, 5), U"abcdef\rxy\033[1K", "   def");
   check_output(roomy_terminal(20, 5), U"abcdef\rxy\033[1Kz", "  zdef");
+  check_output(roomy_terminal(10, 3), U"abcdefghijkl\033[2Kx", "abcdefghij  x");
 
   // What would have joined an erased character doesn't join a space.
   check_output(roomy_terminal(20, 5), U"\U0001f469\u200d\033[1K\U0001f4bbx", "  x");

@@ -6,9 +6,12 @@
 #include <unistd.h>
 #include "scrollback.h"
 
-// What has been read of a sequence that begins ESC [. Output may stop partway through one.
+// Output may stop anywhere, even inside a sequence, so the terminal keeps its place between pieces.
+typedef enum { IN_TEXT, AFTER_ESCAPE, IN_SEQUENCE } ParserState;
+
+// What has been read of a sequence that begins ESC [.
 typedef struct {
-  bool is_open, is_unknown;
+  bool is_unknown;  // Whether it has had anything that this terminal doesn't understand.
   bool is_list;     // Whether it has had a semicolon.
   uint64_t number;  // Its latest number.
   uint64_t style;   // The style after the numbers before that, if it turns out to be a color.
@@ -25,8 +28,8 @@ typedef struct {
   // The code point that was just written or was too long, or 0 if the cursor has moved since.
   char32_t previous;
   bool is_discarding;  // Whether code points of width 0 have lost the character that they belong to.
-  bool is_after_escape;
-  Sequence sequence;
+  ParserState state;
+  Sequence sequence;  // This means something only while the state is IN_SEQUENCE.
 } Terminal;
 
 static void require(bool is_ok, const char *what) {
@@ -97,14 +100,19 @@ static void blank_through_cursor(Terminal *terminal) {
   }
 }
 
-// ESC [ n K erases from the cursor for 0, through it for 1, and on both sides for 2. It never moves it.
-static void erase(Terminal *terminal, uint64_t mode) {
-  if (mode == 0) scrollback_Buffer_erase_from(&terminal->buffer, terminal->cursor);
-  if (mode == 1) blank_through_cursor(terminal);
-  if (mode == 2) scrollback_Buffer_erase_from(&terminal->buffer, terminal->row_start);
+// The n of ESC [ n K.
+typedef enum { ERASE_FROM_CURSOR = 0, ERASE_THROUGH_CURSOR = 1, ERASE_BOTH_SIDES = 2 } EraseMode;
 
-  // The character before the cursor has gone, so there's nothing for the rest of it to join.
-  if (mode != 0 && terminal->cursor > terminal->row_start) terminal->is_discarding = true;
+// Erasing never moves the cursor.
+static void erase(Terminal *terminal, EraseMode mode) {
+  switch (mode) {
+    case ERASE_FROM_CURSOR: scrollback_Buffer_erase_from(&terminal->buffer, terminal->cursor); break;
+    case ERASE_THROUGH_CURSOR: blank_through_cursor(terminal); break;
+    case ERASE_BOTH_SIDES: scrollback_Buffer_erase_from(&terminal->buffer, terminal->row_start); break;
+  }
+
+  // If the character before the cursor has gone, there's nothing for the rest of it to join.
+  if (mode != ERASE_FROM_CURSOR && terminal->cursor > terminal->row_start) terminal->is_discarding = true;
 }
 
 // A style holds just one number, so in a list such as 01;34, only a text color or a reset counts.
@@ -113,16 +121,10 @@ static uint64_t style_after(uint64_t style, uint64_t number) {
   return counts ? number : style;
 }
 
-// A sequence runs to its first character from @ to ~, whether or not it's one that's known here.
-static void read_sequence(Terminal *terminal, char32_t code) {
-  Sequence *sequence = &terminal->sequence;
+// Takes in a character of a sequence, other than its last.
+static void extend_sequence(Sequence *sequence, char32_t code) {
   uint64_t number = sequence->number;
-  if ('@' <= code && code <= '~') {
-    sequence->is_open = false;
-    if (sequence->is_unknown) return;
-    if (code == 'm') terminal->style = sequence->is_list ? style_after(sequence->style, number) : number;
-    if (code == 'K' && !sequence->is_list && number <= 2) erase(terminal, number);
-  } else if ('0' <= code && code <= '9') {
+  if ('0' <= code && code <= '9') {
     if (number >= UINT64_MAX / 10) sequence->is_unknown = true;
     sequence->number = number * 10 + (code - '0');
   } else if (code == ';') {
@@ -136,22 +138,45 @@ static void read_sequence(Terminal *terminal, char32_t code) {
   }
 }
 
-// Understands line endings, carriage returns, ESC [ … m (color) and ESC [ n K (erase).
-static void feed(Terminal *terminal, const char32_t *text) {
-  for (; *text; text++) {
-    if (terminal->sequence.is_open) {
-      read_sequence(terminal, *text);
-    } else if (terminal->is_after_escape && *text == '[') {
-      terminal->sequence = (Sequence){.is_open = true, .style = terminal->style};
-    } else if (*text == '\n') {
-      new_line(terminal);
-    } else if (*text == '\r') {
-      carriage_return(terminal);
-    } else if (*text != '\033') {
-      put(terminal, *text);
+// Obeys ESC [ … m (color) and ESC [ n K (erase), and skips any other sequence.
+static void obey_sequence(Terminal *terminal, char32_t last) {
+  const Sequence *sequence = &terminal->sequence;
+  if (sequence->is_unknown) return;
+
+  uint64_t number = sequence->number;
+  if (last == 'm') terminal->style = sequence->is_list ? style_after(sequence->style, number) : number;
+  if (last == 'K' && !sequence->is_list && number <= ERASE_BOTH_SIDES) erase(terminal, (EraseMode)number);
+}
+
+// Takes in one code point of output, and returns the parser's next state.
+static ParserState parse(Terminal *terminal, char32_t code) {
+  if (terminal->state == IN_SEQUENCE) {
+    // A sequence runs to its first character from @ to ~, whether or not it's one that's known here.
+    if ('@' <= code && code <= '~') {
+      obey_sequence(terminal, code);
+      return IN_TEXT;
     }
-    terminal->is_after_escape = *text == '\033';
+    extend_sequence(&terminal->sequence, code);
+    return IN_SEQUENCE;
   }
+
+  if (terminal->state == AFTER_ESCAPE && code == '[') {
+    terminal->sequence = (Sequence){.style = terminal->style};
+    return IN_SEQUENCE;
+  }
+
+  switch (code) {
+    case '\033': return AFTER_ESCAPE;
+    case '\n': new_line(terminal); break;
+    case '\r': carriage_return(terminal); break;
+    default: put(terminal, code);
+  }
+  return IN_TEXT;
+}
+
+// Takes in a piece of a program's output.
+static void feed(Terminal *terminal, const char32_t *text) {
+  for (; *text; text++) terminal->state = parse(terminal, *text);
 }
 
 static int64_t prompt(Terminal *terminal) {

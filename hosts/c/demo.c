@@ -17,6 +17,12 @@ typedef struct {
   uint64_t style;   // The style after the numbers before that, if it turns out to be a color.
 } Sequence;
 
+// The character that the next code point may belong to. It's all zeros if the cursor has moved away.
+typedef struct {
+  char32_t last_code;
+  bool is_lost;  // Whether it was too long or has been erased, so that the rest of it is discarded.
+} OpenCharacter;
+
 typedef struct {
   scrollback_Buffer buffer;
   int width, height;
@@ -25,9 +31,7 @@ typedef struct {
   // when narrow and wide characters replace each other, and a redraw has to start where the last did.
   int64_t row_start;
   uint64_t style;  // Here that's just an ANSI color's number.
-  // The code point that was just written or was too long, or 0 if the cursor has moved since.
-  char32_t previous;
-  bool is_discarding;  // Whether code points of width 0 have lost the character that they belong to.
+  OpenCharacter open;
   ParserState state;
   Sequence sequence;  // This means something only while the state is IN_SEQUENCE.
 } Terminal;
@@ -40,8 +44,7 @@ static void require(bool is_ok, const char *what) {
 
 static void carriage_return(Terminal *terminal) {
   terminal->cursor = terminal->row_start;
-  terminal->previous = 0;
-  terminal->is_discarding = false;
+  terminal->open = (OpenCharacter){0};
 }
 
 static void new_line(Terminal *terminal) {
@@ -63,27 +66,29 @@ static uint8_t width_of(char32_t code, char32_t previous) {
   return code >= 0x2e80 ? 2 : 1;
 }
 
-static void put(Terminal *terminal, char32_t code) {
-  // A real terminal would pass a whole run of characters at once.
-  scrollback_Character character = {.style = terminal->style, .code = code, .width = width_of(code, terminal->previous)};
-  if (character.width == 0 && terminal->is_discarding) {
-    terminal->previous = code;
-    return;
-  }
+// What becomes of a code point. Output is untrusted, so a refusal mustn't end the terminal.
+typedef enum {
+  WRITTEN,
+  DISCARDED,  // The rest of its character has to go too, or it would join another.
+  IGNORED,    // It was bad, and output goes on as if it had never come.
+} Outcome;
 
-  scrollback_IntOrProblem written =
+// Writes a code point, and moves the cursor past it. A real terminal would pass a whole run at once.
+static Outcome write_at_cursor(Terminal *terminal, scrollback_Character character) {
+  scrollback_IntOrProblem end =
       scrollback_Buffer_overwrite(&terminal->buffer, terminal->cursor, (scrollback_CharacterSlice){&character, 1});
+  if (end.kind != scrollback_IntOrProblem_ok) return end.failed == scrollback_Problem_line_too_long ? DISCARDED : IGNORED;
 
-  // Output is untrusted, so a refusal mustn't end the terminal. This one ignores a bad code point.
-  // If one is too long, it also discards all that would have joined it, which would join another.
-  bool is_written = written.kind == scrollback_IntOrProblem_ok;
-  if (!is_written && written.failed != scrollback_Problem_line_too_long) return;
-  terminal->previous = code;
-  terminal->is_discarding = !is_written;
-  if (!is_written) return;
+  if (end.ok - terminal->row_start > terminal->width) terminal->row_start = terminal->cursor;
+  terminal->cursor = end.ok;
+  return WRITTEN;
+}
 
-  if (written.ok - terminal->row_start > terminal->width) terminal->row_start = terminal->cursor;
-  terminal->cursor = written.ok;
+static void put(Terminal *terminal, char32_t code) {
+  uint8_t width = width_of(code, terminal->open.last_code);
+  scrollback_Character character = {.style = terminal->style, .code = code, .width = width};
+  Outcome outcome = width == 0 && terminal->open.is_lost ? DISCARDED : write_at_cursor(terminal, character);
+  if (outcome != IGNORED) terminal->open = (OpenCharacter){.last_code = code, .is_lost = outcome == DISCARDED};
 }
 
 // Turns the characters from the row's start through the cursor's into spaces. It never lengthens the
@@ -112,7 +117,7 @@ static void erase(Terminal *terminal, EraseMode mode) {
   }
 
   // If the character before the cursor has gone, there's nothing for the rest of it to join.
-  if (mode != ERASE_FROM_CURSOR && terminal->cursor > terminal->row_start) terminal->is_discarding = true;
+  if (mode != ERASE_FROM_CURSOR && terminal->cursor > terminal->row_start) terminal->open.is_lost = true;
 }
 
 // A style holds just one number, so in a list such as 01;34, only a text color or a reset counts.

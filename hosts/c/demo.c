@@ -42,6 +42,8 @@ static void require(bool is_ok, const char *what) {
   exit(1);
 }
 
+// ---- Writing and erasing ----
+
 static void carriage_return(Terminal *terminal) {
   terminal->cursor = terminal->row_start;
   terminal->open = (OpenCharacter){0};
@@ -120,6 +122,8 @@ static void erase(Terminal *terminal, EraseMode mode) {
   if (mode != ERASE_FROM_CURSOR && terminal->cursor > terminal->row_start) terminal->open.is_lost = true;
 }
 
+// ---- Parsing output ----
+
 // A style holds just one number, so in a list such as 01;34, only a text color or a reset counts.
 static uint64_t style_after(uint64_t style, uint64_t number) {
   bool counts = number == 0 || number == 39 || (30 <= number && number <= 37) || (90 <= number && number <= 97);
@@ -184,11 +188,7 @@ static void feed(Terminal *terminal, const char32_t *text) {
   for (; *text; text++) terminal->state = parse(terminal, *text);
 }
 
-static int64_t prompt(Terminal *terminal) {
-  int64_t id = scrollback_Buffer_add_bookmark(&terminal->buffer, terminal->cursor).ok;
-  feed(terminal, U"\033[32m$\033[0m ");
-  return id;
-}
+// ---- Drawing ----
 
 static void print_utf8(uint32_t code) {
   int extra = (code >= 0x80) + (code >= 0x800) + (code >= 0x10000);
@@ -226,6 +226,8 @@ static void draw(const Terminal *terminal, const char *title) {
   scrollback_drop_Text(&text);
 }
 
+// ---- The user's commands ----
+
 static void resize(Terminal *terminal, int width) {
   scrollback_NothingOrProblem resized = scrollback_Buffer_resize(&terminal->buffer, width, terminal->height);
   require(resized.kind == scrollback_NothingOrProblem_ok, "resize");
@@ -238,7 +240,8 @@ static void resize(Terminal *terminal, int width) {
   terminal->width = width;
 }
 
-// Selects the first hit, and scrolls to the prompt above it.
+// Selects the first hit, and scrolls to the prompt above it. So a hit that's far below its prompt ends
+// up off the screen. To be sure of showing it, scroll to `hit.start` instead.
 static void find(Terminal *terminal, const char *query) {
   scrollback_Buffer *buffer = &terminal->buffer;
   scrollback_Bytes bytes = {(const uint8_t *)query, strlen(query)};
@@ -270,10 +273,69 @@ static int64_t clear_scrollback(Terminal *terminal) {
   return removed;
 }
 
+// ---- The session, which a real terminal would replace ----
+
+// Prints a prompt, and returns its bookmark's id.
+static int64_t prompt(Terminal *terminal) {
+  int64_t id = scrollback_Buffer_add_bookmark(&terminal->buffer, terminal->cursor).ok;
+  feed(terminal, U"\033[32m$\033[0m ");
+  return id;
+}
+
 static void report(const Terminal *terminal, const char *name, int64_t id) {
   scrollback_Bookmark bookmark = scrollback_Buffer_bookmark(&terminal->buffer, id);
   if (bookmark.kind == scrollback_Bookmark_at) printf("The %s prompt is in line %d.\n", name, (int)bookmark.at.line);
   if (bookmark.kind == scrollback_Bookmark_gone) printf("The %s prompt is gone.\n", name);
+}
+
+static void show_resizing(Terminal *terminal) {
+  int64_t first = prompt(terminal);
+  feed(terminal, U"git pull\nfetching 10% of 3 objects\rfetching 90%\rfetched\033[K\n");
+  int64_t second = prompt(terminal);
+  feed(terminal, U"make docs\n\033[31merror\033[0m: can't open 日本語の説明書.txt\nmake: stopped\n");
+  prompt(terminal);
+  feed(terminal, U"ls\nMakefile  README.md  src\n");
+  prompt(terminal);
+
+  find(terminal, "open 日本語の説明書");
+  draw(terminal, "After a search, at 44 columns:");
+  resize(terminal, 21);
+  draw(terminal, "At 21 columns:");
+  feed(terminal, U"seq 3\n1\n2\n3");
+  resize(terminal, 30);
+  draw(terminal, "At 30 columns, after more output has filled the history:");
+  report(terminal, "first", first);
+  report(terminal, "second", second);
+}
+
+static void show_joined_characters(Terminal *terminal) {
+  feed(terminal, U"\n");
+  prompt(terminal);
+  feed(terminal, U"cat hello.txt\nสวัสดีครับ from the cafe\u0301, \U0001f469\u200d\U0001f4bb!\n");
+  prompt(terminal);
+  resize(terminal, 12);
+  find(terminal, "ครับ from the CAFE\u0301, \U0001f469\u200d\U0001f4bb");
+  draw(terminal, "At 12 columns, after a search for marks and a joined emoji:");
+}
+
+static void show_clearing(Terminal *terminal) {
+  resize(terminal, 30);
+  feed(terminal, U"cat password.txt\nhunter2\n");
+  int64_t kept = prompt(terminal);
+  feed(terminal, U"seq 3\n1\n2\n3\n");
+  prompt(terminal);
+  find(terminal, "hunter2");
+  draw(terminal, "After printing something private, and searching for it:");
+  printf("Clearing the scrollback removes %d rows.\n", (int)clear_scrollback(terminal));
+  find(terminal, "hunter2");
+  draw(terminal, "After clearing, and searching again:");
+  report(terminal, "top", kept);
+}
+
+static void show_selected_line_feed(Terminal *terminal) {
+  int64_t line = scrollback_Buffer_position_at(&terminal->buffer, &(scrollback_Place){.row = 0}).line;
+  scrollback_Buffer_select(&terminal->buffer, &(scrollback_Position){line, 2}, &(scrollback_Position){line + 1, 0});
+  draw(terminal, "After dragging from a command to the start of the next line:");
 }
 
 int main(void) {
@@ -282,47 +344,10 @@ int main(void) {
   require(made.kind == scrollback_BufferOrProblem_ok, "make a buffer");
   Terminal terminal = {.buffer = made.ok, .width = 44, .height = 5};
 
-  int64_t first = prompt(&terminal);
-  feed(&terminal, U"git pull\nfetching 10% of 3 objects\rfetching 90%\rfetched\033[K\n");
-  int64_t second = prompt(&terminal);
-  feed(&terminal, U"make docs\n\033[31merror\033[0m: can't open 日本語の説明書.txt\nmake: stopped\n");
-  prompt(&terminal);
-  feed(&terminal, U"ls\nMakefile  README.md  src\n");
-  prompt(&terminal);
-
-  find(&terminal, "open 日本語の説明書");
-  draw(&terminal, "After a search, at 44 columns:");
-  resize(&terminal, 21);
-  draw(&terminal, "At 21 columns:");
-  feed(&terminal, U"seq 3\n1\n2\n3");
-  resize(&terminal, 30);
-  draw(&terminal, "At 30 columns, after more output has filled the history:");
-  report(&terminal, "first", first);
-  report(&terminal, "second", second);
-
-  feed(&terminal, U"\n");
-  prompt(&terminal);
-  feed(&terminal, U"cat hello.txt\nสวัสดีครับ from the cafe\u0301, \U0001f469\u200d\U0001f4bb!\n");
-  prompt(&terminal);
-  resize(&terminal, 12);
-  find(&terminal, "ครับ from the CAFE\u0301, \U0001f469\u200d\U0001f4bb");
-  draw(&terminal, "At 12 columns, after a search for marks and a joined emoji:");
-
-  resize(&terminal, 30);
-  feed(&terminal, U"cat password.txt\nhunter2\n");
-  int64_t kept = prompt(&terminal);
-  feed(&terminal, U"seq 3\n1\n2\n3\n");
-  prompt(&terminal);
-  find(&terminal, "hunter2");
-  draw(&terminal, "After printing something private, and searching for it:");
-  printf("Clearing the scrollback removes %d rows.\n", (int)clear_scrollback(&terminal));
-  find(&terminal, "hunter2");
-  draw(&terminal, "After clearing, and searching again:");
-  report(&terminal, "top", kept);
-
-  int64_t line = scrollback_Buffer_bookmark(&terminal.buffer, kept).at.line;
-  scrollback_Buffer_select(&terminal.buffer, &(scrollback_Position){line, 2}, &(scrollback_Position){line + 1, 0});
-  draw(&terminal, "After dragging from a command to the start of the next line:");
+  show_resizing(&terminal);
+  show_joined_characters(&terminal);
+  show_clearing(&terminal);
+  show_selected_line_feed(&terminal);
   scrollback_drop_Buffer(&terminal.buffer);
   return 0;
 }

@@ -1,6 +1,11 @@
 // A bounded history of styled terminal lines that rewraps when the window changes width.
+//
+// This file has the calls, each with its own claims. The terms that those use, and the laws that
+// relate several calls, are in src/specs/scrollback.stet.
 
 pub module
+
+part src/specs/scrollback, src/proofs/scrollback
 
 // A panic would end the terminal, so each index and sum has to be proved safe.
 must only panic explicitly
@@ -110,13 +115,6 @@ pub type Buffer {
   claim every method {
     if fails { identical(self, old self) }
   }
-
-spec fn Buffer.current(self) -> Line { @history.line(@history.current_line) }
-
-// Says that a call has to accept this position. Its line may have been dropped, or be shorter.
-spec fn Buffer.is_good(self, position: Position) -> Bool {
-  0 <= position.line <= @end().line and position.column >= 0
-}
 
 // Makes a buffer that has one empty line, for a window of `width` columns and `height` rows.
 export fn Buffer.new(limits: Limits, width: Int, height: Int) -> Buffer fails Problem {
@@ -250,42 +248,6 @@ export fn Buffer.clear_scrollback(edit self) -> Int {
   rows_before - @layout.row_count()
 }
 
-// Dropping lines above the window changes nothing about a row that's in it.
-proof fn row_is_unchanged(earlier: Buffer, later: Buffer, index: Int) {
-  spec dropped = earlier.row_count() - later.row_count()
-
-  require later.layout.is_end_of(earlier.layout) and later.top_row() == earlier.top_row() - dropped
-  require later.height == earlier.height and later.selected == earlier.selected
-  require later.history.continues(earlier.history) and later.end() == earlier.end()
-  require identical(later.current(), earlier.current())
-  require later.bookmarks.are_what_is_left_of(earlier.bookmarks, later.start().line)
-
-  claim later.visible_row(index) == earlier.visible_row(index)
-
-  if earlier.visible_row(index) is some(was) and later.visible_row(index) is some(row) {
-    prove row.start == was.start and row.wraps == was.wraps
-    prove row.cells == was.cells
-    prove row.selected_from == was.selected_from and row.selected_to == was.selected_to
-    prove row.bookmark == was.bookmark
-  }
-}
-
-// **Gone for good.** A line that's been cleared, or dropped in any other way, is never read, shown,
-// selected or found again. Every call meets this `require`, and so does any series of them.
-pub proof fn dropped_lines_stay_gone(earlier: Buffer, later: Buffer, line: Int) {
-  require later.history.continues(earlier.history) and line < earlier.start().line
-  claim later.line_cells(line) is none
-  claim every column: Int { later.joined_at(Position { line, column }).is_empty() }
-  claim every index: Int {
-    if later.visible_row(index) is some(row) { row.start.line > line }
-  }
-
-  claim if later.selection() is some(span) { span.start.line > line }
-  claim every span: Span, keys: [Char], matching: Matching {
-    if is_match(later.history, span, keys, matching) { span.start.line > line }
-  }
-}
-
 // Rewraps the history for a window of a new size.
 export fn Buffer.resize(edit self, width: Int, height: Int) fails Problem {
   claim succeeds == (width >= 2 and height >= 1)
@@ -414,25 +376,6 @@ export fn Buffer.visible_row(self, index: Int) -> Row? {
   Row { start, cells, wraps, selected_from, selected_to, is_ending_selected, bookmark }
 }
 
-// **Rows.** Each row starts where the one above it stopped, so no text is missed or shown twice. A
-// line wraps only where its next character doesn't fit.
-pub proof fn rows_join_up(buffer: Buffer, index: Int) {
-  require 0 <= index < Int.max_value()
-  claim if buffer.visible_row(index) is some(row) and buffer.visible_row(index + 1) is some(next) {
-    end = row.start.column + row.cells.size
-    if row.wraps {
-      next.start.line == row.start.line
-        and next.start.column == end
-        and next.cells.size > 0
-        and row.cells.size + next.cells[0].width > buffer.layout.width
-    } else {
-      end == buffer.history.cells(row.start.line).size
-        and next.start.line == row.start.line + 1
-        and next.start.column == 0
-    }
-  }
-}
-
 fn Buffer.bookmark_in_row(self, row: Int) -> Int? {
   proved require 0 <= row < @row_count()
 
@@ -546,43 +489,6 @@ export fn Buffer.place_of(self, position: Position) -> Place? {
   Place { row: row - @top_row(), column: position.column - @layout.start(row).column }
 }
 
-// The column after a row's last cell. Rows count from the top of the history here.
-spec fn Buffer.row_end(self, row: Int) -> Int {
-  require 0 <= row < @row_count()
-
-  line = @layout.start(row).line
-  if @layout.wraps(row) { @layout.start(row + 1).column } else { @history.cells(line).size }
-}
-
-// Says that the position is at one of the row's cells, or is past the end of a line that ends
-// there.
-spec fn Row.holds(self, position: Position) -> Bool {
-  position.line == @start.line
-    and @start.column <= position.column
-    and (position.column < @start.column + @cells.size or not @wraps)
-}
-
-// **Cursor.** A position that's in a row of the window is placed in that row, and in no other.
-pub proof fn places_match_rows(buffer: Buffer, index: Int, position: Position) {
-  claim if buffer.visible_row(index) is some(row) and row.holds(position) {
-    buffer.place_of(position) is some(place) and place.row == index
-  }
-
-  layouts.rows_are_in_order(buffer.layout)
-}
-
-spec fn Buffer.shows(self, position: Position) -> Bool {
-  @place_of(position) is some(place) and 0 <= place.row < @height
-}
-
-// **Reading.** Whatever has happened since the user scrolled, what they were reading is on the
-// screen for as long as its line is kept. It's in the top row unless the window is at the bottom.
-pub proof fn reading_stays_in_view(buffer: Buffer) {
-  claim if buffer.reading is some(position) and buffer.history.has_line(position.line) {
-    buffer.shows(position) and (buffer.place_of(position)?.row == 0 or buffer.shows(buffer.end()))
-  }
-}
-
 // Selects the text between two positions, which may be in either order. A wide character is
 // selected if either half is. Whatever has been dropped, or is past the end of its line, is left
 // out.
@@ -620,15 +526,6 @@ export fn Buffer.selection(self) -> Span? {
   kept_part(@history, try @selected)
 }
 
-// **Selection.** Output never takes text out of the selection or adds text to it, in a line that
-// had ended and is still kept. Every call but `select` and `clear_selection` meets this `require`,
-// and so does any series of them.
-pub proof fn output_leaves_selection_alone(earlier: Buffer, later: Buffer, position: Position) {
-  require later.history.continues(earlier.history) and later.selected == earlier.selected
-  require is_in_text(later.history, position) and position.line < earlier.history.current_line
-  claim covers(later.selection(), position) == covers(earlier.selection(), position)
-}
-
 // Returns the selected text in UTF-8, with all of each character's code points, and a line feed
 // wherever a line ended. It's empty if nothing is selected.
 export fn Buffer.selected_text(self) -> Text {
@@ -645,24 +542,6 @@ export fn Buffer.selected_text(self) -> Text {
   claim is_plain(result)
 
   text_of(@history, @selection() else return "")
-}
-
-// **No hidden line feed.** If both ends of the selection are on the screen, its copy has a line
-// feed exactly when a row shows one.
-pub proof fn copied_line_feeds_are_shown(buffer: Buffer, span: Span) {
-  require buffer.selection() == span and buffer.shows(span.start) and buffer.shows(span.end)
-  claim (buffer.selected_text().bytes.count_of('\n') == 0)
-    == every index in 0..buffer.height { buffer.visible_row(index)?.is_ending_selected != true }
-
-  if span.start.line < span.end.line {
-    // The first line's ending is between the selection's two ends, so it's on the screen too.
-    ending = Position { ..span.start, column: buffer.history.cells(span.start.line).size }
-    layouts.rows_are_in_order(buffer.layout)
-    prove buffer.place_of(ending) is some(place)
-      and buffer.visible_row(place.row)?.is_ending_selected == true
-  } else {
-    prove every index in 0..buffer.height { buffer.visible_row(index)?.is_ending_selected != true }
-  }
 }
 
 // Bookmarks a column of the current line, and returns the bookmark's id. Ids count up from 0. A

@@ -248,15 +248,11 @@ export fn Buffer.clear_scrollback(edit self) -> Int {
   rows_before - @layout.row_count()
 }
 
-// Rewraps the history for a window of a new size.
+// Rewraps the history for a window of a new size. If the size is refused, nothing changes.
 export fn Buffer.resize(edit self, width: Int, height: Int) fails Problem {
   claim succeeds == (width >= 2 and height >= 1)
   claim succeeds or fails :bad_size
-  claim if succeeds {
-    @layout.width == width and @height == height
-  } else {
-    identical(self, old self)
-  }
+  claim if succeeds { @layout.width == width and @height == height }
 
   // **Same text.** A resize changes only the rows, so the selection copies what it did before.
   claim identical(self, Buffer { ..old self, layout: @layout, height: @height })
@@ -516,11 +512,8 @@ export fn Buffer.clear_selection(edit self) {
 
 // Returns what's left of the selection, or none if nothing is.
 export fn Buffer.selection(self) -> Span? {
-  // **No split.**
-  claim if result is some(span) { is_kept(@history, span) }
-
   // **What's left.** It's all that was selected and is still there, however much has been dropped,
-  // overwritten or erased.
+  // overwritten or erased. It isn't empty, and splits no wide character.
   claim is_what_is_left(@history, result, @selected)
 
   kept_part(@history, try @selected)

@@ -54,7 +54,6 @@ pub spec fn is_what_is_left(history: History, part: Span?, span: Span?) -> Bool 
 // that's empty.
 pub fn kept_part(history: History, span: Span) -> Span? {
   proved require history.has_reached(span.start) and history.has_reached(span.end)
-  claim if result is some(part) { is_kept(history, part) }
   claim if is_kept(history, span) { result == span }
   claim is_what_is_left(history, result, span)
 

@@ -46,21 +46,19 @@ pub type History {
   pub readonly first_line: Int = 0,
   pub readonly current_line: Int = 0,
   ended: Deque<Line> = Deque(),
-  ended_cells: Int = 0,
+  ended_cost: Int = 0,
   current: Line = Line.new(),
 }
   claim 0 <= @first_line and @current_line - @first_line == @ended.size
-  claim @ended_cells == @ended.items().sum(line => line.size())
+  claim @ended_cost == @ended.items().sum(line => line.cost())
   claim @limits.max_lines >= 1 and @limits.max_cells >= 1
 
 pub spec fn History.has_line(self, line: Int) -> Bool { @first_line <= line <= @current_line }
 
-pub spec fn History.cell_count(self) -> Int {
-  @ended.items().sum(line => line.size()) + @current.size()
-}
+pub spec fn History.cost(self) -> Int { @ended.items().sum(line => line.cost()) + @current.cost() }
 
 pub spec fn History.is_within_limits(self) -> Bool {
-  @current_line - @first_line + 1 <= @limits.max_lines and @cell_count() <= @limits.max_cells
+  @current_line - @first_line + 1 <= @limits.max_lines and @cost() <= @limits.max_cells
 }
 
 // Says that lines have only gone from the old end, and that those which had ended are still whole.
@@ -78,7 +76,7 @@ pub spec fn History.dropped_only_what_it_had_to(self, earlier: History) -> Bool 
   last = @first_line - 1
   not earlier.has_line(last)
     or @current_line - last + 1 > @limits.max_lines
-    or @cell_count() + earlier.line(last).size() > @limits.max_cells
+    or @cost() + earlier.line(last).cost() > @limits.max_cells
 }
 
 // Says that the current line has only changed from column `first` to `last`, or by ending at
@@ -133,7 +131,7 @@ pub fn History.has_reached(self, position: Position) -> Bool {
 pub spec fn History.accepts(self, column: Int, characters: [Character]) -> Bool {
   column >= 0
     and @current.are_good(column, characters)
-    and @current.written_size(column, characters) <= @limits.max_cells
+    and @current.written_cost(column, characters) <= @limits.max_cells
 }
 
 // Says that the problem is true of a write that was refused. A terminal may end a line that's too
@@ -175,7 +173,7 @@ pub fn History.overwrite(edit self, column: Int, characters: [Character]) -> Int
   if not @current.has_room(column, characters, @limits.max_cells) { fail :line_too_long }
 
   end = @current.overwrite(column, characters)
-  while @ended_cells > @limits.max_cells - @current.size() {
+  while @ended_cost > @limits.max_cells - @current.cost() {
     decreases @ended.size
 
     @drop_oldest()
@@ -187,7 +185,7 @@ pub fn History.overwrite(edit self, column: Int, characters: [Character]) -> Int
 pub fn History.erase_from(edit self, column: Int) fails Problem {
   claim succeeds or fails :bad_position
   claim if fails { identical(self, old self) }
-  claim @continues(old self) and @cell_count() <= (old self).cell_count()
+  claim @continues(old self) and @cost() <= (old self).cost()
   claim @first_line == old @first_line and @current_line == old @current_line
   claim @is_edit_of(old self, @end().column, @end().column)
   claim if column >= 0 { succeeds and @current.is_erased(old @current, column) }
@@ -203,7 +201,7 @@ pub fn History.end_line(edit self) {
   claim @cells(@current_line).is_empty()
   claim if @has_line(old @current_line) { @line(old @current_line).is_same_as(old @current) }
 
-  @ended_cells += @current.size()
+  @ended_cost += @current.cost()
   @ended.push_back(@current.finish())
   @current_line += 1
   if @ended.size >= @limits.max_lines { @drop_oldest() }
@@ -212,7 +210,7 @@ pub fn History.end_line(edit self) {
 pub fn History.drop_lines_before(edit self, line: Int) {
   proved require @has_line(line)
   claim @first_line == line and @current_line == old @current_line and @continues(old self)
-  claim identical(@current, old @current) and @cell_count() <= (old self).cell_count()
+  claim identical(@current, old @current) and @cost() <= (old self).cost()
 
   while @first_line < line {
     decreases @ended.size
@@ -225,6 +223,6 @@ fn History.drop_oldest(edit self) {
   proved require @ended.size > 0  // So the panic below is never reached.
 
   oldest = @ended.pop_front() else panic("the current line alone is within the limits")
-  @ended_cells -= oldest.size()
+  @ended_cost -= oldest.cost()
   @first_line += 1
 }

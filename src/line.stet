@@ -112,13 +112,14 @@ spec fn may_follow(cell: Cell, codes: [Char]) -> Bool {
 }
 
 pub fn Line.new() -> Line {
-  claim result.cells.is_empty() and result.size() == 0
+  claim result.cells.is_empty() and result.cost() == 0
 
   Line {}
 }
 
-// Returns how much of the limit on cells the line uses.
-pub fn Line.size(self) -> Int {
+// Returns how much of the limit on cells the line uses: one for each cell, and one for each joined
+// code point.
+pub fn Line.cost(self) -> Int {
   claim result == @cells.size + range_list(0, @cells.size).sum(i => @joined.after(i).size)
   claim @cells.size <= result <= (1 + max_joined) * @cells.size
 
@@ -148,7 +149,7 @@ pub spec fn Line.code_points_at(self, column: Int) -> [Char] {
 
 pub spec fn Line.is_same_as(self, other: Line) -> Bool {
   @cells == other.cells
-    and @size() == other.size()
+    and @cost() == other.cost()
     and every i: Int { @joined.after(i) == other.joined.after(i) }
 }
 
@@ -253,9 +254,9 @@ pub fn Line.can_write(self, column: Int, characters: [Character]) -> Bool {
   true
 }
 
-// The size of the line that a write leaves: its cells, the joined code points that it keeps, and
+// The cost of the line that a write leaves: its cells, the joined code points that it keeps, and
 // those that it gains.
-pub spec fn Line.written_size(self, column: Int, characters: [Character]) -> Int {
+pub spec fn Line.written_cost(self, column: Int, characters: [Character]) -> Int {
   kept = range_list(0, @cells.size).sum(i => @kept_by(column, characters, i).size)
   overwritten_size(@cells, column, cells_of(characters))
     + kept
@@ -264,14 +265,14 @@ pub spec fn Line.written_size(self, column: Int, characters: [Character]) -> Int
 
 // Returns whether the line that a write leaves would be within the limit.
 pub fn Line.has_room(self, column: Int, characters: [Character], limit: Int) -> Bool {
-  proved require column >= 0 and @are_good(column, characters) and @size() <= limit
-  claim result == (@written_size(column, characters) <= limit)
+  proved require column >= 0 and @are_good(column, characters) and @cost() <= limit
+  claim result == (@written_cost(column, characters) <= limit)
 
   proof kept_total(self, column, characters)
   proof at_most_two_each(characters)
 
   // No code point adds more than 2, so most writes needn't be measured.
-  if column <= @cells.size and 2 * characters.size <= limit - @size() { return true }
+  if column <= @cells.size and 2 * characters.size <= limit - @cost() { return true }
 
   width = total_width(characters)
   if width > 0 and width > limit - column { return false }
@@ -305,7 +306,7 @@ pub fn Line.overwrite(edit self, column: Int, characters: [Character]) -> ignora
   spec stop = column + total_width(characters)
 
   claim result == stop and @is_written(old self, column, characters)
-  claim @size() == (old self).written_size(column, characters)
+  claim @cost() == (old self).written_cost(column, characters)
   claim @cells.size == if stop == column { old @cells.size } else { max(old @cells.size, stop) }
   claim every i in 0..old @cells.size {
     if stop == column or i < column - 1 or i > stop { @cells[i] == (old @cells)[i] }
@@ -410,7 +411,7 @@ pub proof fn pieces_leave_the_same_line(
 
 // Removes every character that has a cell at or after `column`.
 pub fn Line.erase_from(edit self, column: Size) {
-  claim @is_erased(old self, column) and @size() <= (old self).size()
+  claim @is_erased(old self, column) and @cost() <= (old self).cost()
   claim min(column - 1, old @cells.size) <= @cells.size <= min(column, old @cells.size)
   claim @cells == (old @cells)[..@cells.size]
 
@@ -421,7 +422,7 @@ pub fn Line.erase_from(edit self, column: Size) {
 
 // Returns the line with no spare room, and starts again with an empty one that keeps its memory.
 pub fn Line.finish(edit self) -> Line {
-  claim result.is_same_as(old self) and @size() == 0
+  claim result.is_same_as(old self) and @cost() == 0
 
   @joined.shrink()
   finished = copy self

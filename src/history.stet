@@ -222,7 +222,7 @@ pub fn History.drop_lines_before(edit self, line: Int) {
 fn History.drop_oldest(edit self) {
   proved require @ended.size > 0  // So the panic below is never reached.
 
-  oldest = @ended.pop_front() else panic("the current line alone is within the limits")
+  oldest = @ended.pop_front() else panic("only a line that has ended is dropped")
   @ended_cost -= oldest.cost()
   @first_line += 1
 }

@@ -135,6 +135,8 @@ fn add_cells(edit text: Text, line: Line, start: Int, end: Int) {
   claim is_added(text, old text, line.code_points(start, end))
 
   proof count_is_total(line.joined, line.cells.size)
+
+  // Most lines have no joined code points, and copy faster without a lookup for each cell.
   has_joined = line.joined.count() > 0
   for column in start..end {
     invariant is_added(text, old text, line.code_points(start, column))

@@ -138,8 +138,6 @@ pub fn Line.has_room(self, column: Int, characters: [Character], limit: Int) -> 
   characters.count(character => character.width == 0) <= limit - cell_count - kept
 }
 
-fn space(style: u64) -> Cell { Cell { style, code: ' ', width: 1 } }
-
 // Replaces the cells from `column` on with the characters. A gap before `column` is filled with
 // spaces, and if only half of a wide character is replaced, its other half becomes a space. Returns
 // the column after them.
@@ -163,64 +161,60 @@ pub fn Line.overwrite(edit self, column: Int, characters: [Character]) -> ignora
       @joined.clear(min(column, @cells.size), end_of_character(@cells, end))
     }
 
-    @cells.grow_to(end, space(0))
-    if @cells[column].width == 0 { @cells[column - 1] = space(@cells[column].style) }
-    if @cells[end - 1].width == 2 { @cells[end] = space(@cells[end].style) }
+    mend_edges(edit @cells, column, end)
   }
 
-  spec kept = @joined
-  prove every i: Int { kept.after(i) == (old self).kept_by(column, characters, i) }
+  prove every i: Int {
+    @joined.after(i) == (old self).kept_by(column, characters, i)
+  }
+
+  fill(edit @cells, edit @joined, column, characters)
+  proof write_leaves_a_good_line(old self, @cells, @joined, column, characters)
+  end
+}
+
+// Gives the cells outside a write from `column` up to `end` what it leaves in them, and makes sure
+// that those inside it exist. Until they're filled, they may have half of a wide character.
+inline fn mend_edges(edit cells: List<Cell>, column: Int, end: Int) {
+  proved require is_whole(cells) and 0 <= column < end
+  claim cells.size == max(old cells.size, end)
+  claim every i in 0..cells.size {
+    if i < column or i >= end { cells[i] == beside(old cells, column, end, i) }
+  }
+
+  cells.grow_to(end, space(0))
+  if cells[column].width == 0 { cells[column - 1] = space(cells[column].style) }
+  if cells[end - 1].width == 2 { cells[end] = space(cells[end].style) }
+}
+
+fn space(style: u64) -> Cell { Cell { style, code: ' ', width: 1 } }
+
+// Puts the characters in the cells from `column` on, and joins each code point of width 0 to the
+// cell before it.
+inline fn fill(edit cells: [Cell], edit joined: Joined, column: Int, characters: [Character]) {
+  proved require characters.all(character => character.is_valid()) and column >= 0
+  proved require characters.is_empty() or 0 < column + total_width(characters) <= cells.size
+  proved require column > 0 or characters.first()?.width != 0
+  claim is_filled(cells, old cells, column, cells_of(characters))
+  claim has_gained(joined, old joined, column, characters)
+
   var at = column
   for done, character in characters {
-    // The characters so far fill the cells from `column` up to `at`.
-    invariant at == column + total_width(characters[..done]) and column <= at <= end
-    invariant every i in 0..@cells.size {
-      if i < at or i >= end { is_whole_at(@cells, i) }
-    }
-
-    invariant if column < end {
-      @cells[column..at] == cells_of(characters[..done])
-    } else {
-      @cells == old @cells
-    }
-
-    invariant every i in 0..@cells.size {
-      if column < end and (i < column or i >= end) {
-        @cells[i] == beside(old @cells, column, end, i)
-      }
-    }
-
-    invariant at == 0 or characters.is_empty() or @cells[at - 1].width != 2
-    invariant done == 0 or at > 0
-
-    // Those of width 0 have joined them, or the character before them.
-    invariant every i: Int {
-      @joined.after(i) == kept.after(i) + joining(characters[..done], i + 1 - column)
-    }
-
-    invariant @joined.count() == kept.count() + characters[..done].count(each => each.width == 0)
-    invariant @joined.column_count() <= @cells.size
-    invariant every i in 0..@cells.size {
-      if @cells[i].width == 2 { @joined.after(i).is_empty() }
-    }
-
-    invariant every i in 0..@cells.size {
-      every code in @joined.after(i) { is_harmless(Int(code)) }
-    }
+    invariant at == column + cells_of(characters[..done]).size and (done == 0 or at > 0)
+    invariant is_filled(cells, old cells, column, cells_of(characters[..done]))
+    invariant has_gained(joined, old joined, column, characters[..done])
 
     proof one_more(characters, done)
     if character.width == 0 {
-      @joined.add(at - 1, Char(character.code))
+      joined.add(at - 1, Char(character.code))
       continue
     }
 
     cell = Cell { style: character.style, code: Char(character.code), width: character.width }
-    @cells[at] = cell
-    if cell.width == 2 { @cells[at + 1] = Cell { ..cell, width: 0 } }
+    cells[at] = cell
+    if cell.width == 2 { cells[at + 1] = Cell { ..cell, width: 0 } }
     at += cell.width
   }
-
-  end
 }
 
 // Removes every character that has a cell at or after `column`.

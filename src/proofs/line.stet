@@ -69,6 +69,61 @@ proof fn kept_total(line: Line, column: Int, characters: [Character]) {
   )
 }
 
+// Says that `after` has `written` in it from `column` on, and is otherwise `before`.
+spec fn is_filled(after: [Cell], before: [Cell], column: Int, written: [Cell]) -> Bool {
+  after.size == before.size and every i in 0..after.size {
+    after[i] == if column <= i < column + written.size { written[i - column] } else { before[i] }
+  }
+}
+
+// Says that `after` is `before` and the code points of width 0 in a write at `column`.
+spec fn has_gained(after: Joined, before: Joined, column: Int, characters: [Character]) -> Bool {
+  end = if characters.is_empty() { 0 } else { column + cells_of(characters).size }
+  after.count() == before.count() + characters.count(character => character.width == 0)
+    and after.column_count() <= max(before.column_count(), end)
+    and every i: Int {
+      after.after(i) == before.after(i) + joining(characters, i + 1 - column)
+    }
+}
+
+// Valid characters are whole and harmless, and nothing joins the middle of one.
+proof fn valid_characters_are_good(characters: [Character]) {
+  require characters.all(character => character.is_valid())
+
+  spec cells = cells_of(characters)
+
+  claim is_whole(cells) and every cell in cells { is_harmless(Int(cell.code)) }
+  claim every i in 0..cells.size {
+    if cells[i].width == 2 { joining(characters, i + 1).is_empty() }
+  }
+
+  claim every offset: Int {
+    every code in joining(characters, offset) { is_harmless(Int(code)) }
+  }
+
+  decreases characters.size
+
+  if characters.size > 0 { valid_characters_are_good(characters[..characters.size - 1]) }
+}
+
+// What a good write leaves meets the claims of `Line`.
+proof fn write_leaves_a_good_line(
+  before: Line,
+  cells: [Cell],
+  joined: Joined,
+  column: Int,
+  characters: [Character],
+) {
+  require column >= 0 and before.are_good(column, characters)
+  require is_overwritten(cells, before.cells, column, cells_of(characters))
+  require every i in 0..cells.size { joined.after(i) == before.joined_by(column, characters, i) }
+  claim is_whole(cells)
+  claim every cell in cells { is_harmless(Int(cell.code)) }
+  claim every i in 0..cells.size { may_follow(cells[i], joined.after(i)) }
+
+  valid_characters_are_good(characters)
+}
+
 proof fn joining_in_pieces(characters: [Character], cut: Int, offset: Int) {
   require 0 <= cut <= characters.size
   claim cells_of(characters) == cells_of(characters[..cut]) + cells_of(characters[cut..])

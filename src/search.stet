@@ -48,6 +48,15 @@ type Pattern { matching: Matching, chars: List<Char>, fallbacks: List<Size> }
   claim @fallbacks.size == @chars.size > 0 and always_fall_back(@fallbacks)
   claim are_fallbacks(@fallbacks, @chars)
 
+// A search partway through a line. `matched` is how many of the pattern's code points the text that
+// it has read ends with.
+type Scan { matched: Size, tail: Tail }
+
+// The last cells that a scan has read, from column `start` on, and how many code points they have.
+// A match's size is in code points, so this is how its first column is found. The start only moves
+// forward, so near matches can't make the search slow.
+type Tail { start: Int, code_count: Int }
+
 // Says that `text` ends with the first `count` of `chars`.
 spec fn overlaps(text: [Char], chars: [Char], count: Int) -> Bool {
   0 <= count <= min(text.size, chars.size) and text[text.size - count..] == chars[..count]
@@ -67,6 +76,59 @@ spec fn are_fallbacks(fallbacks: [Size], chars: [Char]) -> Bool {
 
 spec fn always_fall_back(fallbacks: [Size]) -> Bool {
   every i, size in fallbacks { size <= i }
+}
+
+// Says that the cells from `start` up to `end` are whole characters with the pattern's code points.
+spec fn Pattern.matches(self, line: Line, start: Int, end: Int) -> Bool {
+  start < end
+    and is_boundary(line.cells, start)
+    and is_boundary(line.cells, end)
+    and keys_of_cells(line, start, end, @matching) == @chars
+}
+
+// Says that `matched` is the most of the pattern that the cells from `from` up to `end` end with.
+spec fn Pattern.has_matched(self, line: Line, from: Int, end: Int, matched: Int) -> Bool {
+  is_longest_overlap(keys_of_cells(line, from, end, @matching), @chars, matched)
+}
+
+// Says that if `before` of the pattern's code points had matched, `after` do once `codes` are read.
+spec fn Pattern.goes_on_to(self, before: Int, codes: [Char], after: Int) -> Bool {
+  0 <= before <= @chars.size
+    and is_longest_overlap(
+      @chars[..before] + codes.map(code => compared(code, @matching)),
+      @chars,
+      after,
+    )
+}
+
+// Says that each match from `from` on starts in the tail or later, and ends after `column`.
+spec fn Pattern.has_missed_nothing(self, line: Line, from: Int, tail: Tail, column: Int) -> Bool {
+  every start: Int, end: Int {
+    if from <= start and @matches(line, start, end) { tail.start <= start and column < end }
+  }
+}
+
+// Says that this is what `earlier` becomes by reading the code points.
+spec fn Scan.has_read(self, earlier: Scan, pattern: Pattern, codes: [Char]) -> Bool {
+  pattern.goes_on_to(earlier.matched, codes, @matched)
+    and @tail.start == earlier.tail.start
+    and @tail.code_count == earlier.tail.code_count + codes.size
+}
+
+spec fn Tail.ends_at(self, line: Line, end: Int) -> Bool {
+  @start <= end
+    and is_boundary(line.cells, @start)
+    and @code_count == line.code_points(@start, end).size
+}
+
+// Says that this is the longest end of `whole` that has at most `wanted` code points.
+spec fn Tail.is_trimmed(self, whole: Tail, line: Line, end: Int, wanted: Int) -> Bool {
+  whole.start <= @start
+    and @ends_at(line, end)
+    and @code_count <= wanted
+    and every skipped in whole.start..@start {
+      if is_boundary(line.cells, skipped) { line.code_points(skipped, end).size > wanted }
+    }
 }
 
 // Returns the hits in the lines from `first_line` to `last_line`.
@@ -118,7 +180,7 @@ fn Pattern.new(query: Str, matching: Matching) -> Pattern {
       and are_fallbacks(fallbacks, chars)
 
     size = advance(chars, fallbacks, fallbacks[i - 1], chars[i])
-    proof overlap_goes_on(chars[1..i], chars, fallbacks[i - 1], chars[i], size)
+    proof overlap_goes_on(chars[1..i], chars, fallbacks[i - 1], [chars[i]], size)
     fallbacks.push(size)
   }
 
@@ -154,6 +216,7 @@ inline fn advance(chars: [Char], fallbacks: [Size], matched: Size, next: Char) -
   if chars[count] == next { count + 1 } else { 0 }
 }
 
+// Adds the hits that are in one line.
 fn Pattern.find_in(self, history: History, line: Int, edit hits: List<Span>) {
   proved require history.has_line(line) and are_apart(hits)
   proved require every hit in hits { hit.end.line < line }
@@ -169,129 +232,101 @@ fn Pattern.find_in(self, history: History, line: Int, edit hits: List<Span>) {
   }
 
   text = history.line(line)
-  var matched: Size = 0
-
-  // No match that's still to come starts before `start`, and `count` code points have been read
-  // since there. It only moves forward, so near matches can't make the search slow.
-  var start = 0, count = 0
-  spec var from = 0  // The search starts again here, after the last hit.
-  for column, cell in text.cells {
-    invariant 0 <= from <= start <= column and is_boundary(text.cells, start)
-    invariant count == text.code_points(start, column).size
-
-    // `matched` is the most of the query that the text so far ends with.
-    invariant is_longest_overlap(keys_of_cells(text, from, column, @matching), @chars, matched)
+  var from = 0  // The search starts again after each hit.
+  while from < text.cells.size {
+    invariant is_boundary(text.cells, from) and (old hits).is_prefix_of(hits) and are_apart(hits)
+    invariant every hit in hits { hit.end <= Position { line, column: from } }
     invariant every i in old hits.size..hits.size {
       is_match(history, hits[i], @chars, @matching) and hits[i].start.line == line
-    }
-
-    invariant if hits.size > old hits.size {
-      hits[hits.size - 1].end == Position { line, column: from }
     }
 
     // Any match that isn't found yet is still to come.
     invariant every span: Span {
       if is_match(history, span, @chars, @matching) and span.start.line == line {
-        is_found(hits, span.start) or (start <= span.start.column and column < span.end.column)
+        is_found(hits, span.start) or from <= span.start.column
       }
     }
 
-    proof count_is_bounded(text, start, column + 1)
-    spec var keys = keys_of_cells(text, from, column, @matching)
-    if cell.width != 0 {
-      matched = advance(@chars, @fallbacks, matched, key_of(cell.code, @matching))
-      spec keys = keys + [compared(cell.code, @matching)]
-      count += 1
-    }
+    decreases text.cells.size - from
 
-    spec counted = count
-    joined = text.joined.after(column)
-    for done, code in joined {
-      invariant count == counted + done
-      invariant is_longest_overlap(
-        keys + joined[..done].map(each => compared(each, @matching)),
-        @chars,
-        matched,
-      )
-
-      spec before = matched
-      matched = advance(@chars, @fallbacks, matched, key_of(code, @matching))
-      proof overlap_goes_on(
-        keys + joined[..done].map(each => compared(each, @matching)),
-        @chars,
-        before,
-        compared(code, @matching),
-        matched,
-      )
-      count += 1
-    }
-
-    end = column + 1
-    proof keys_of_one_more(text, from, column, @matching)
-    prove is_longest_overlap(keys_of_cells(text, from, end, @matching), @chars, matched)
-    prove count == text.code_points(start, end).size
-    prove every span: Span {
-      if is_match(history, span, @chars, @matching)
-          and span.start.line == line
-          and from <= span.start.column
-          and span.end.column == end {
-        overlaps(keys_of_cells(text, from, end, @matching), @chars, @chars.size)
-      }
-    } by {
-      keys_join(text, from, span.start.column, end, @matching)
-    }
-
-    // A hit has to end where a character does, and start where one does.
-    if matched < @chars.size or cell.width == 2 { continue }
-
-    spec old_start = start
-    (start, count) = skip_characters(text, start, end, count, @chars.size)
-    prove every span: Span {
-      if is_match(history, span, @chars, @matching)
-          and span.start.line == line
-          and old_start <= span.start.column
-          and end <= span.end.column {
-        start <= span.start.column and (end < span.end.column or count == @chars.size)
-      }
-    } by {
-      if span.start.column < start {
-        codes_join(text, span.start.column, end, span.end.column)
-      } else if span.start.column <= end {
-        codes_join(text, start, span.start.column, end)
-      }
-    }
-
-    if count < @chars.size { continue }
-
-    proof keys_join(text, from, start, end, @matching)
-    prove keys_of_cells(text, start, end, @matching) == @chars
+    (start, end) = @first_match(text, from) else return
     hits.push(Span { start: Position { line, column: start }, end: Position { line, column: end } })
-    (matched, start, count) = (0, end, 0)
-    spec from = end
+    from = end
   }
 }
 
-// There are `count` code points from `start` up to `end`. This skips characters until at most
-// `wanted` are left, and returns the new start and count.
-fn skip_characters(line: Line, start: Int, end: Int, count: Int, wanted: Size) -> (Int, Int) {
-  proved require 0 <= start <= end and is_boundary(line.cells, end)
-  proved require count == line.code_points(start, end).size
-  claim start <= result.0 <= end and is_boundary(line.cells, result.0)
-  claim result.1 == line.code_points(result.0, end).size and result.1 <= wanted
-  claim every skipped in start..result.0 {
-    if is_boundary(line.cells, skipped) { line.code_points(skipped, end).size > wanted }
+// Returns the start and end of the line's first match that starts at or after `from`.
+inline fn Pattern.first_match(self, line: Line, from: Int) -> (Int, Int)? {
+  proved require is_boundary(line.cells, from)
+  claim if result is some((start, end)) { from <= start and @matches(line, start, end) }
+  claim every start: Int, end: Int {
+    if from <= start and @matches(line, start, end) { result is some(first) and first.0 <= start }
   }
 
-  var left = count
-  for column in start..end {
-    // `left` counts the code points that haven't been skipped.
-    invariant left == line.code_points(column, end).size
+  var scan = Scan { matched: 0, tail: Tail { start: from, code_count: 0 } }
+  for column in from..line.cells.size {
+    invariant @has_matched(line, from, column, scan.matched)
+    invariant from <= scan.tail.start and scan.tail.ends_at(line, column)
+    invariant @has_missed_nothing(line, from, scan.tail, column)
 
-    proof codes_join(line, column, column + 1, end)
-    is_start = line.cells[column].width != 0
-    if is_start and left <= wanted { return (column, left) }
-    left -= Int(is_start) + line.joined.after(column).size
+    proof cell_is_read(self, line, from, scan.tail, column, scan.matched)
+    scan.read_cell(self, line, column)
+
+    // A match has to end where a character does, and start where one does.
+    if scan.matched < @chars.size or line.cells[column].width == 2 { continue }
+
+    end = column + 1
+    proof trimming_finds_the_start(self, line, from, scan.tail, end)
+    scan.tail = scan.tail.trimmed(line, end, @chars.size)
+    if scan.tail.code_count == @chars.size { return (scan.tail.start, end) }
   }
 
-  (end, 0)
+  none
+}
+
+// Reads the cell's own code point, unless it's the right half of a wide character, and then those
+// that are joined after it.
+inline fn Scan.read_cell(edit self, pattern: Pattern, line: Line, column: Int) {
+  proved require 0 <= column < line.cells.size and @matched <= pattern.chars.size
+  proved require @tail.code_count + line.code_points_at(column).size <= Int.max_value()
+  claim @has_read(old self, pattern, line.code_points_at(column))
+
+  cell = line.cells[column]
+  if cell.width != 0 { @read(pattern, cell.code) }
+
+  spec own = if cell.width == 0 { [] } else { [cell.code] }
+  joined = line.joined.after(column)
+  for done, code in joined {
+    invariant @has_read(old self, pattern, own + joined[..done])
+
+    proof one_more_code(pattern, old @matched, own + joined[..done], @matched, code)
+    @read(pattern, code)
+  }
+}
+
+inline fn Scan.read(edit self, pattern: Pattern, code: Char) {
+  proved require @matched <= pattern.chars.size and @tail.code_count < Int.max_value()
+  claim @has_read(old self, pattern, [code])
+
+  @matched = advance(pattern.chars, pattern.fallbacks, @matched, key_of(code, pattern.matching))
+  @tail.code_count += 1
+}
+
+// Skips characters at the start of a tail that runs up to `end`, until at most `wanted` code points
+// are left.
+fn Tail.trimmed(self, line: Line, end: Int, wanted: Size) -> Tail {
+  proved require @ends_at(line, end) and is_boundary(line.cells, end)
+  claim result.is_trimmed(self, line, end, wanted)
+
+  var code_count = @code_count
+  for start in @start..end {
+    invariant code_count == line.code_points(start, end).size
+
+    proof codes_join(line, start, start + 1, end)
+    starts_character = line.cells[start].width != 0
+    if starts_character and code_count <= wanted { return Tail { start, code_count } }
+    code_count -= Int(starts_character) + line.joined.after(start).size
+  }
+
+  Tail { start: end, code_count: 0 }
 }

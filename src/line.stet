@@ -164,10 +164,6 @@ pub fn Line.overwrite(edit self, column: Int, characters: [Character]) -> ignora
     mend_edges(edit @cells, column, end)
   }
 
-  prove every i: Int {
-    @joined.after(i) == (old self).kept_by(column, characters, i)
-  }
-
   fill(edit @cells, edit @joined, column, characters)
   proof write_leaves_a_good_line(old self, @cells, @joined, column, characters)
   end
@@ -201,10 +197,11 @@ inline fn fill(edit cells: [Cell], edit joined: Joined, column: Int, characters:
   var at = column
   for done, character in characters {
     invariant at == column + cells_of(characters[..done]).size and (done == 0 or at > 0)
+
+    // Those so far are in their cells, or have joined the character before them.
     invariant is_filled(cells, old cells, column, cells_of(characters[..done]))
     invariant has_gained(joined, old joined, column, characters[..done])
 
-    proof one_more(characters, done)
     if character.width == 0 {
       joined.add(at - 1, Char(character.code))
       continue

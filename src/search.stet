@@ -161,6 +161,7 @@ inline fn Pattern.first_match(self, line: Line, from: Int) -> (Int, Int)? {
 
   var scan = Scan { matched: 0, tail: Tail { start: from, code_count: 0 } }
   for column in from..line.cells.size {
+    // The scan is right about the cells that it has read, and no match has ended in them.
     invariant @has_matched(line, from, column, scan.matched)
     invariant from <= scan.tail.start and scan.tail.ends_at(line, column)
     invariant @has_missed_nothing(line, from, scan.tail, column)

@@ -2,22 +2,6 @@
 
 part of line
 
-proof fn one_more(characters: [Character], done: Int) {
-  require 0 <= done < characters.size
-
-  spec before = cells_of(characters[..done]).size
-  spec next = characters[done]
-
-  claim cells_of(characters[..done + 1]).size
-    == before + if next.width is 0 | 2 { Int(next.width) } else { 1 }
-  claim cells_of(characters[..done + 1]).size <= cells_of(characters).size
-  claim every offset: Int {
-    joining(characters[..done + 1], offset)
-      == joining(characters[..done], offset)
-        + if next.width == 0 and offset == before { [Char.of(next.code) else '?'] } else { [] }
-  }
-}
-
 proof fn joining_grows(characters: [Character], done: Int, offset: Int) {
   require 0 <= done <= characters.size
   claim joining(characters[..done], offset).size <= joining(characters, offset).size

@@ -2,12 +2,6 @@
 
 part of search
 
-proof fn longer_overlap(text: [Char], chars: [Char], count: Int, next: Char) {
-  require 0 <= count < chars.size
-  claim overlaps(text + [next], chars, count + 1)
-    == (overlaps(text, chars, count) and chars[count] == next)
-}
-
 // The longest overlap stands for all of the text so far, whatever comes next.
 proof fn overlap_stands_for_text(text: [Char], chars: [Char], count: Int, more: [Char], size: Int) {
   require is_longest_overlap(text, chars, count)
@@ -17,8 +11,6 @@ proof fn overlap_stands_for_text(text: [Char], chars: [Char], count: Int, more: 
   if more.last() is some(last) and 1 <= size <= chars.size {
     rest = more[..more.size - 1]
     overlap_stands_for_text(text, chars, count, rest, size - 1)
-    longer_overlap(text + rest, chars, size - 1, last)
-    longer_overlap(chars[..count] + rest, chars, size - 1, last)
   }
 }
 

@@ -92,8 +92,6 @@ pub proof fn copied_line_feeds_are_shown(buffer: Buffer, span: Span) {
     layouts.rows_are_in_order(buffer.layout)
     prove buffer.place_of(ending) is some(place)
       and buffer.visible_row(place.row)?.is_ending_selected == true
-  } else {
-    prove every index in 0..buffer.height { buffer.visible_row(index)?.is_ending_selected != true }
   }
 }
 

@@ -1,24 +1,33 @@
 # scrollback
 
-A bounded history of styled terminal lines that rewraps when the window changes width, and carries
-the selection, bookmarks and reading position along. It's a library written in Stet, for a terminal
-written in C. The terminal parses escape codes and draws. The library keeps the text, and returns
-visible rows, search hits and copied text.
+This library keeps a terminal's history, and rewraps it when the window changes width. The selection,
+the bookmarks on prompts and the place that you were reading all stay with their text. It's written in
+Stet, for a terminal that's written in C.
 
-## Build it, and run the demo
+Your terminal parses escape codes and draws. It gives the library styled characters, line endings and
+overwrites of the current line, and gets back visible rows, search hits and copied text. When the
+history is full, the library drops its oldest lines.
 
-    stet release scrollback.stet --lib c -o dist/c
-    cc -O2 -iquote dist/c hosts/c/demo.c dist/c/libscrollback.a -o dist/demo && dist/demo
+## Try it
 
-[hosts/c/demo.c](hosts/c/demo.c) is a toy terminal to start from. Of the sequences that begin `ESC[`,
-it knows simple colors and erasing in a row, and skips the rest. **It knows no other kind of escape
-code,** so one that sets the window's title, say, is left as text.
-
-dist/c/scrollback.h documents each function. This smaller program builds the same way:
+This program writes a line, selects it, and narrows the window. Save it as example.c in this folder.
 
 ```c
 #include <stdio.h>
 #include "scrollback.h"
+
+static void show(const scrollback_Buffer *buffer) {
+  scrollback_RowOrNone row;
+  for (int y = 0; (row = scrollback_Buffer_visible_row(buffer, y)).is_some; y++) {
+    // This text is all ASCII. The demo shows how to draw the rest of Unicode.
+    for (size_t x = 0; x < row.value.cells.size; x++) putchar(row.value.cells.data[x].code);
+    putchar('\n');
+  }
+
+  scrollback_Text copied = scrollback_Buffer_selected_text(buffer);
+  printf("The selection copies \"%.*s\".\n", (int)copied.size, copied.data);
+  scrollback_drop_Text(&copied);
+}
 
 int main(void) {
   scrollback_Limits limits = {.max_lines = 10000, .max_cells = 1000000};
@@ -26,25 +35,47 @@ int main(void) {
   if (made.kind != scrollback_BufferOrProblem_ok) return 1;
   scrollback_Buffer *buffer = &made.ok;
 
-  scrollback_Character text[] = {{.code = 'a', .width = 1}, {.code = U'日', .width = 2}};
-  scrollback_NothingOrProblem added = scrollback_Buffer_append(buffer, (scrollback_CharacterSlice){text, 2});
-  if (added.kind != scrollback_NothingOrProblem_ok) return 1;
+  for (const char *text = "hello, world"; *text; text++) {
+    scrollback_Character character = {.code = *text, .width = 1};
+    scrollback_CharacterSlice run = {&character, 1};
+    if (scrollback_Buffer_append(buffer, run).kind != scrollback_NothingOrProblem_ok) return 1;
+  }
 
   scrollback_Position start = scrollback_Buffer_start(buffer), end = scrollback_Buffer_end(buffer);
   scrollback_Buffer_select(buffer, &start, &end);
-  scrollback_Buffer_resize(buffer, 2, 24);
-
-  scrollback_Text copied = scrollback_Buffer_selected_text(buffer);
-  int rows = (int)scrollback_Buffer_row_count(buffer);
-  printf("%d rows copy as %.*s\n", rows, (int)copied.size, copied.data);  // 2 rows copy as a日
-  scrollback_drop_Text(&copied);
+  show(buffer);
+  scrollback_Buffer_resize(buffer, 5, 24);
+  show(buffer);
   scrollback_drop_Buffer(buffer);
 }
 ```
 
+Build the library, and then build and run the program:
+
+    stet release scrollback.stet --lib c -o dist/c
+    cc -O2 -iquote dist/c example.c dist/c/libscrollback.a -o dist/example && dist/example
+
+It shows that the rows change, and the copied text doesn't:
+
+```text
+hello, world
+The selection copies "hello, world".
+hello
+, wor
+ld
+The selection copies "hello, world".
+```
+
+[hosts/c/demo.c](hosts/c/demo.c) is a toy terminal to start your own from, and it builds the same way:
+
+    cc -O2 -iquote dist/c hosts/c/demo.c dist/c/libscrollback.a -o dist/demo && dist/demo
+
+Of the sequences that begin `ESC[`, the demo knows simple colors and erasing in a row, and skips the
+rest. **It knows no other kind of escape code,** so one that sets the window's title is left as text.
+
 ## The calls
 
-Each name begins with `scrollback_Buffer_`.
+Each name begins with `scrollback_Buffer_`, and dist/c/scrollback.h documents each function.
 
 | To | Call |
 |-|-|
@@ -58,91 +89,100 @@ Each name begins with `scrollback_Buffer_`.
 
 - **A position is a line's number and a column of the unwrapped line,** so any that you keep, such as
   your cursor or a search hit, is still right after a resize.
+- **A style is 64 bits of your own,** which come back in each cell. Gaps have style 0.
+- **A code point of width 0 joins the character before it,** even one from an earlier write to the
+  same line. That's how you write a combining mark or a joined emoji, and you decide what has width 0.
+  It takes no column, its style is ignored, and it's wrapped, copied, found and overwritten with its
+  character. The write is refused as a `bad_character` if it's a tab, if no character ends where it's
+  written, or if it would be the 31st to join one character.
+- **The limits count lines and cells, and not rows,** so narrowing the window drops nothing. Each
+  joined code point counts as one cell.
 - **The window either follows the output or holds a position.** It follows after `scroll_to` at or
   past the end of the current line, or a `scroll_by` that ends at the bottom, even if it was there
   already. Any other scroll holds its position on the screen. Output may move that up the window, but
   no further than the top row.
+- **Clearing the scrollback removes the lines above the window,** and returns how many rows they took.
+  It can't fail. What's removed is like any history that was dropped. Its bookmarks are gone, a
+  selection keeps the part that's left, a search doesn't find it, and it no longer counts toward the
+  limits. Line numbers and bookmark ids carry on, so those that you've kept still mean what they did.
+- **A bad argument gives a `Problem`.** Examples are a control character, U+2028 or U+2029, a window
+  under 2 columns wide, and a write that would leave one line over the limit on cells. The exception
+  is a `matching` that isn't one of its two constants, which aborts.
+
+## Advice for your terminal
+
+### Writing
+
+- **Bound the columns that output can ask for,** since one far overwrite can drop the whole history.
+  The gap before it is filled with spaces, which count toward the limit. With a limit of 1,000 cells,
+  an `x` at column 999 drops every earlier line that has text, and erasing it doesn't bring them back.
+- **Choose limits that fit in memory,** since running out aborts. The next section has the figures.
+- **Overwrite in long runs,** since a character at a time can be slow in a very long line.
+- **If a write is too long, either end the line or discard the output.** If you discard a character,
+  discard all that would have joined it, as the demo's `put` does. The library can't tell whose those
+  code points are, so it would join them to the character before.
+
+### Drawing
+
+- **Draw a character as its cell's `code`, followed by what `joined_at` returns,** as the demo's `draw`
+  does. Skip a cell of width 0, which is the right half of a wide character. A terminal that never
+  writes width 0 needn't call `joined_at`.
 - **Draw a selected line feed,** since pasting one can run a command. It has no cell, so a line's last
   row says `is_ending_selected` when the copy has its line feed, even if the line is empty.
-- **A style is 64 bits of your own,** which come back in each cell. Gaps have style 0.
-- **The limits count lines and cells, and not rows,** so narrowing the window drops nothing. Choose
-  both to fit in memory, since running out aborts. Ordinary output takes about 17 bytes a cell. The
-  worst that was measured without joined code points is 72 a cell and 160 a line, and the room that
-  one very long line or a very narrow window needed is kept until the buffer is freed.
-- **A bad argument gives a `Problem`,** such as a control character, U+2028 or U+2029, a window
-  under 2 columns wide, or a line that alone would be over the limit on cells. The exception is a
-  `matching` that isn't one of its two constants, which aborts.
-- **If your window has one column,** ask for two, and clip. If a write is too long, you choose
-  whether to end the line or discard the output.
-- **Free** the buffer, copied text and search hits with `scrollback_drop_…`. Copied text has a size,
-  and no zero byte after it. A row's cells are borrowed, until the buffer next changes. If threads
-  share a buffer, put a lock around it.
+- **If your window has one column,** ask for two, and clip.
 
-With 200,000 lines of 60 cells, a resize took about 4 ms and a search about 40 ms on the machine
-that this was written on, and it took in over 2 million such lines a second.
+### Clearing the scrollback
 
-**Overwrite in long runs, and not a character at a time.** In a line that's all wide characters, one
-overwrite can move every row below it. Replacing a million such cells one at a time took 0.3 s at 81
-columns, 3 s at 21, and over 100 s at 3. In runs of 4,000 it took 0.2 s even there.
+- **To keep only the last screenful, call `scroll_by` with `INT64_MAX` first,** since the rows in the
+  window and below it stay.
+- **Tell your user if `top_row` isn't 0 afterwards.** It counts the rows that stayed above the window,
+  and the demo prints that number whenever there are any. They belong to a line that wraps into the
+  window, and may be private, since they can still be scrolled to, copied and found. To remove that
+  line, clear again once all of it is above the window.
+- **Don't promise that cleared text has been wiped.** Its memory is only freed, so it may still be in a
+  core dump.
 
-## Clearing the scrollback
+### Calling from C
 
-`clear_scrollback` removes the history above the window, and returns how many rows it removed. It
-can't fail, and never changes what the window shows or whether it follows the output. Rows in the
-window and below it stay, so to keep only the last screenful, scroll to the bottom first:
+- **Free the buffer, copied text and search hits** with the functions that begin `scrollback_drop_`.
+- **Use copied text's size,** since it has no zero byte after it.
+- **Don't keep cells or joined code points past the buffer's next change,** since they're borrowed.
+- **If threads share a buffer,** put a lock around it.
 
-```c
-scrollback_Buffer_scroll_by(buffer, INT64_MAX);
-int64_t removed = scrollback_Buffer_clear_scrollback(buffer);
-```
+## Time and memory
 
-What's removed is like any history that was dropped. Its bookmarks are gone, a selection keeps the
-part that's left, a search doesn't find it, and it no longer counts toward the limits. Line numbers and
-bookmark ids carry on, so those that you've kept still mean what they did. Clearing 200,000 lines of 60
-cells took about 30 ms.
+These figures were measured, and none of them is a bound.
 
-- **A line is never cut.** If the window's top row is partway through a wrapped line, all of that line
-  stays, and its rows above the window can still be scrolled to, copied and found. They aren't in the
-  count, and `top_row` then says how many there are. It's 0 otherwise. **Tell your user if it isn't,**
-  as the demo does, since they may be private. To remove such a line, clear again once all of it is
-  above the window.
-- **Memory is freed, and not wiped,** so removed text may still be in a core dump.
+[hosts/c/scale.c](hosts/c/scale.c) prints times for your own machine. These are for 200,000 lines:
 
-## Combining marks and joined emoji
+| To | With 60 cells in each line | With 30 accented letters in each line |
+|-|-|-|
+| Write them | 80 ms, a line at a time | 850 ms, a code point at a time |
+| Resize | 5 ms | 30 ms, to 10 columns |
+| Search them | 60 ms | 160 ms |
+| Copy them | 45 ms | 120 ms |
+| Clear them | 40 ms | 160 ms |
 
-Write a code point with a `width` of 0, and it *joins* the character before it, even one from an
-earlier write to the same line. You decide what has width 0. It takes no column, its style is ignored,
-and it's wrapped, copied, found and overwritten with its character. The write is refused as a
-`bad_character` if it's a tab, if no character ends where it's written, or if it would be the 31st to
-join one character.
+**One overwrite can move every later row of its line,** where narrow and wide characters replace each
+other. The line needn't have had any wide characters before. These times are for a million cells:
 
-**If you discard a character as too long, discard all that would have joined it,** as the demo does.
-The library can't tell whose they are, so it would join them to the character before.
+| To replace them one character at a time | At 81 columns | At 21 columns |
+|-|-|-|
+| Narrow characters with wide ones | 1.6 s | 12 s |
+| Wide characters with narrow ones | 0.6 s | 6 s |
 
-**To draw a character,** shape its cell's `code` followed by what `joined_at` returns. That's borrowed,
-as a row's cells are. It works for any line that's kept, and a terminal that never writes width 0
-needn't call it.
+At 3 columns, each took over 100 s. In runs of 4,000 characters, each took under 0.4 s even there.
 
-```c
-for (size_t x = 0; x < row.cells.size; x++) {
-  scrollback_Cell cell = row.cells.data[x];
-  if (cell.width == 0) continue;  // It's the right half of a wide character.
-  scrollback_Position position = {.line = row.start.line, .column = row.start.column + x};
-  scrollback_CharSlice joined = scrollback_Buffer_joined_at(buffer, &position);
-  draw_character(x, cell.style, cell.code, joined.data, joined.size);
-}
-```
+**Ordinary output takes about 17 bytes for each cell of the limit,** and text with many joined code
+points takes about 40. Every line has 16 bytes for joined code points. One that has any takes 24 more
+bytes for each column up to the furthest that was joined, about 64 for the line, and 32 to 144 for each
+character that has some.
 
-**Memory.** Each joined code point counts as one cell toward `max_cells`. Every line has 16 bytes for
-them, and one that has none needs no more. One that has any takes 24 more bytes for each column up to
-the furthest that was joined, about 64 for the line, and 32 to 144 for each character that has some.
-So for such text, allow about 40 bytes for each cell of the limit, in place of 17. The worst that was
-measured is 96 a cell, for one huge line with a mark at its end, and 272 for a line of one accented
-letter.
-
-**Time.** With 200,000 lines of 30 accented letters, a search took about 250 ms and a copy about
-200 ms, on a machine where plain text took 90 and 70. It took in about 10 million code points a second,
-written one at a time. A resize never looks at them.
+**Unusual output takes much more,** and the room that one very long line or a very narrow window needed
+is kept until the buffer is freed. Without joined code points, as much as 72 bytes a cell and 160 a line
+has been measured. A line of one accented letter took 272 bytes. With a limit of 600,000 cells and 2
+columns, two full lines that each end in a mark took 101 bytes a cell in one measurement, and 113 in
+another. Other output may take more still.
 
 ## What's proved
 
@@ -228,11 +268,24 @@ under that heading. A header from `stet build`, which proves nothing, lists ever
 
 ## What's only tested
 
-- The C interface, by the programs in hosts/c, which also run a large history and very long lines.
-- The demo, including where its carriage returns go, its escape codes, what it gives a width of 0, what
-  it discards as too long, and how it shows a selected line feed and warns after clearing.
-- That the window keeps its size until you resize it. The rules for rows are proved for whatever size
-  the buffer holds.
-- That a character can take as many as 30 joined code points. It's proved that none gets more.
+- The C interface is tested by the programs in hosts/c, which also run a large history and very long
+  lines, and by this page's example.
+- The demo is only tested. That includes where its carriage returns go, its escape codes, what it
+  gives a width of 0, what it discards as too long, and how it shows a selected line feed and warns
+  after clearing.
+- It's only tested that the window keeps its size until you resize it. The rules for rows are proved
+  for whatever size the buffer holds.
+- It's only tested that a character can take as many as 30 joined code points. It's proved that none
+  gets more.
 
 Whole sessions are also compared with a plain model, in tiny windows and at a real terminal's size.
+
+## Working on the library
+
+[scrollback.stet](scrollback.stet) has the calls, and src/ has the code behind them. The terms and laws
+that claims use are in src/specs/ for the buffer, a line and the search, and their lemmas are in
+src/proofs/. A module's tests are beside it, and tests/ has the plain model. [NOTES.md](NOTES.md) lists
+the rules that must always hold. These commands check all of it, including the programs in C:
+
+    stet prove --thorough
+    stet test --thorough --scripts

@@ -20,3 +20,13 @@ dist/demo_test
 
 compile scale
 dist/scale
+
+# README.md's example has to print what that page says it does.
+block() {
+  sed -n "/^\`\`\`$1\$/,/^\`\`\`\$/p" README.md | sed '1d;$d'
+}
+
+block c >dist/example.c
+cc -O2 -Wall -Wextra -Werror -iquote dist/c dist/example.c dist/c/libscrollback.a -o dist/example
+dist/example >dist/example.txt
+block text | diff -u - dist/example.txt
